@@ -1,0 +1,21 @@
+# Notes
+
+## Open questions
+- **What makes a target live?** SPEC.md names no health check and no expiry, so a target is live from
+  its registration until it's deregistered. A machine that crashes stays in the zone until it comes
+  back and deregisters, or an operator removes it.
+- **Who may read?** Resolutions and the zone listing need no credentials, as in DNS. Anyone who can
+  reach the server can see every host and port.
+- **Does an operator own a service?** No. Operators are one team, and each may change any target.
+
+## Rules that must always hold
+1. A client is only sent to the lowest-numbered tier that has a live target.
+2. Each target in that tier gets its share: as many draws as its weight, or one if that's zero.
+3. Once a target is deregistered, no later resolution returns it.
+4. A listing shows exactly what was registered at the version that it carries.
+5. The listing is compressed once for a change, however many resolvers ask for it.
+6. A machine changes only its own targets, and a stranger changes nothing.
+
+## Other rules
+- A tier's draws start at zero and stop just short of its total weight plus its count of zero-weight
+  targets. So weights 0 and 1 get the same share.
