@@ -1,0 +1,26 @@
+// The tables. Every statement in the program is checked against them.
+import server/db
+
+pub type Migrations {}
+
+// At startup the server runs any of these that it hasn't run before. To change a table, add a step
+// at the end, and never edit one that has run.
+pub Migrations is db.Schema {
+  steps = [
+    // Another app has another id, so neither starts on the other's database.
+    db.app_id("fcff4ca1eb57b6e2"),
+    // The collation makes names sort by their bytes, whatever the database's locale is.
+    db.step(
+      "create_target",
+      """
+        create table target (
+          service text collate "C" not null,
+          host text collate "C" not null,
+          port integer not null check (port between 1 and 65535),
+          priority integer not null check (priority between 0 and 65535),
+          weight integer not null check (weight between 0 and 65535),
+          primary key (service, host, port))
+        """,
+    ),
+  ]
+}
