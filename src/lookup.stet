@@ -1,15 +1,18 @@
 // What clients ask about one service. These read the database every time, so they never show a
 // target that has been deregistered.
+import error
 import json { Json }
 import server/db
 import server/http { Anyone }
 import server/verbs { Verbs }
 import ./access
+import ./choice
 import ./names { Service }
 import ./target { Target }
 
 pub fn add_routes(edit router: http.Router<Text>) {
   router.read("GET /services/:service/targets", list_targets)
+  router.read("GET /services/:service/resolve", resolve)
 }
 
 fn live_targets(service: Service) -> List<Target> {
@@ -18,8 +21,16 @@ fn live_targets(service: Service) -> List<Target> {
   )
 }
 
+fn uncached(body: Str) -> http.Response { http.json(200, body).header("cache-control", "no-store") }
+
 data TargetList is Json { targets: List<Target> }
 
-fn list_targets(_: Anyone, service: Str) -> TargetList {
-  TargetList { targets: live_targets(Service.parse(service)) }
+fn list_targets(_: Anyone, service: Str) -> http.Response {
+  uncached(json.encode(TargetList { targets: live_targets(Service.parse(service)) }))
+}
+
+fn resolve(_: Anyone, service: Str) -> http.Response {
+  chosen = choice.choose(live_targets(Service.parse(service)))
+    else fail error.new(404, "That service has no live target.", code: "no_target")
+  uncached(json.encode(chosen))
 }
