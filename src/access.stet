@@ -1,8 +1,20 @@
 // Who is calling, and which rows they may reach. A statement takes each table from one of these
 // functions.
 import sql
+import server/auth
+import server/http
+import server/members_sql
 import server/tables
 import ./target { Target }
+
+// ## Callers
+
+pub const accounts = members_sql.Accounts {}
+pub const admin_role = 1
+
+pub fn sign_in(request: http.SignInRequest) -> auth.SignIn<Text> {
+  members_sql.identify_caller(request, accounts)
+}
 
 // ## Tables
 

@@ -1,5 +1,8 @@
 // The tables. Every statement in the program is checked against them.
 import server/db
+import server/idempotency_sql
+import server/members_sql
+import server/session_sql
 
 pub type Migrations {}
 
@@ -22,5 +25,8 @@ pub Migrations is db.Schema {
           primary key (service, host, port))
         """,
     ),
+    idempotency_sql.create_table,
+    members_sql.create_table,
+    session_sql.create_table,
   ]
 }

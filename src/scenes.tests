@@ -1,15 +1,35 @@
 // Helpers for tests that run the real server beside an empty database, on a simulated network and
 // clock.
+import json
 import keys { FakeKeys }
 import sql
 import server/db { Schema }
+import server/scenarios { Reply, TestClient, anonymous, as_user }
 import server/test_db
 import ./database
 import ./main
 
+pub fn password_of(name: Str) -> Text { "the password of {name}" }
+
 pub fn with_server(inserts: [Sql] = [], scene: fn()) {
   // The test database accepts any client, so its password is empty.
   with Keys, KeyChecks = FakeKeys.with_keys([("DATABASE_URL", "".bytes)]) {
-    test_db.run(main.main, database.Migrations.steps, inserts: inserts, scene)
+    settings = ["ADMIN_NAME=admin", "ADMIN_PASSWORD=the password of admin"]
+    test_db.run(main.main, database.Migrations.steps, settings: settings, inserts: inserts, scene)
   }
+}
+
+// ## Operators
+
+pub fn credentials(name: Str, password: Str) -> Text {
+  json.object().put("name", name).put("password", password).finish()
+}
+
+pub fn log_in(name: Str) -> TestClient {
+  as_user(name).with_login(anonymous().post("/login", credentials(name, password_of(name))))
+}
+
+pub fn add_operator(name: Str) -> TestClient {
+  expect log_in("admin").post("/operators", credentials(name, password_of(name))).status() == 201
+  log_in(name)
 }

@@ -1,0 +1,64 @@
+// Operators log in with a password. An admin is an operator who also adds and removes the others.
+import json { Json }
+import server/account
+import server/db { Tx }
+import server/http { Anyone, NoLimit, Request, Response, SignedIn, Staff }
+import server/idempotency_sql
+import server/members
+import server/members_sql
+import server/verbs { Verbs }
+import ./access { accounts }
+
+pub fn add_routes(edit router: http.Router<Text>) {
+  router.with(members.slow, group => {
+    group.write("POST /login", log_in)
+    group.write("POST /password", change_password)
+    group.write("POST /operators", add_operator)
+  })
+
+  router.write("POST /logout", log_out)
+  router.read("GET /operators", list_operators)
+  router.change("DELETE /operators/:id", remove_operator)
+}
+
+// The library slows down whoever guesses at passwords.
+fn log_in(_: Anyone<NoLimit>, request: Request) -> Response {
+  members.log_in_by_name(request, accounts)
+}
+
+fn log_out(caller: SignedIn<Text>, request: Request) -> Response {
+  members.log_out(request, caller, accounts)
+}
+
+data PasswordChange is Json { password: account.Password, new_password: account.Password }
+
+// All of the operator's sessions end, and the reply has the token of a new one.
+fn change_password(caller: SignedIn<Text>, request: Request, change: PasswordChange) -> Response {
+  members.new_password(
+    request,
+    caller,
+    change.password,
+    change.new_password,
+    accounts,
+    (_, member) => { member.to_response() },
+  )
+}
+
+data NewOperator is Json { name: Text, password: Text }
+
+fn add_operator(admin: Staff<Text>, request: Request, new: NewOperator) -> Response {
+  password = members.hash_password(new.password, accounts)
+  idempotency_sql.write(request, http.caller_of_staff(admin), tx => {
+    members.add_account(edit tx, new.name, password, accounts).to_member().to_response(201)
+  })
+}
+
+data OperatorList is Json { operators: List<members.Member> }
+
+fn list_operators(_: Staff<Text>) -> OperatorList {
+  OperatorList { operators: members_sql.list().items }
+}
+
+fn remove_operator(admin: Staff<Text>, edit tx: Tx, id: Str) {
+  members.remove_account(edit tx, id, members.as_staff(admin), accounts)
+}
