@@ -21,6 +21,11 @@ pub fn sign_in(request: http.SignInRequest) -> auth.SignIn<Text> {
 pub type Targets {}
 Targets is tables.Shared { name = "target" }
 
+pub type Zone {}
+Zone is tables.Shared { name = "zone" }
+
+pub fn zone() -> sql.Rows<Zone> { Zone.rows().read_only() }
+
 // Anyone may read these columns.
 pub fn public_targets() -> sql.Rows<Target> {
   "select service, host, port, priority, weight from {Targets.rows()}"

@@ -28,5 +28,24 @@ pub Migrations is db.Schema {
     idempotency_sql.create_table,
     members_sql.create_table,
     session_sql.create_table,
+    // The zone has one row. Any statement that writes targets advances it in the same transaction,
+    // and holds its lock until the commit, so versions are committed in order.
+    db.step(
+      "create_zone",
+      """
+        create table zone (
+          is_only boolean primary key default true check (is_only),
+          version bigint not null default 0,
+          stamp uuid not null default gen_random_uuid());
+        insert into zone default values;
+        create function advance_zone() returns trigger language plpgsql as $$
+          begin
+            update zone set version = version + 1, stamp = gen_random_uuid();
+            return null;
+          end $$;
+        create trigger advance_zone before insert or update or delete or truncate on target
+          for each statement execute function advance_zone()
+        """,
+    ),
   ]
 }

@@ -12,10 +12,12 @@ import server/session
 import server/session_sql
 import ./access
 import ./database
+import ./listing
 import ./lookup
 import ./operators
 
 fn add_routes(edit router: http.Router<Text>) {
+  listing.add_routes(edit router)
   lookup.add_routes(edit router)
   operators.add_routes(edit router)
   router.health("/healthz", () => true)

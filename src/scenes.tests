@@ -11,11 +11,20 @@ import ./main
 
 pub fn password_of(name: Str) -> Text { "the password of {name}" }
 
+// The test database accepts any client, so its password is empty.
+fn database_keys() -> FakeKeys { FakeKeys.with_keys([("DATABASE_URL", "".bytes)]) }
+
 pub fn with_server(inserts: [Sql] = [], scene: fn()) {
-  // The test database accepts any client, so its password is empty.
-  with Keys, KeyChecks = FakeKeys.with_keys([("DATABASE_URL", "".bytes)]) {
+  with Keys, KeyChecks = database_keys() {
     settings = ["ADMIN_NAME=admin", "ADMIN_PASSWORD=the password of admin"]
     test_db.run(main.main, database.Migrations.steps, settings: settings, inserts: inserts, scene)
+  }
+}
+
+// Changes the database behind the server's back, as someone might in psql.
+pub fn by_hand(statement: Sql) {
+  with Keys, KeyChecks = database_keys(), db.Pool = db.new_pool(), db.Db = test_db.of_scene() {
+    _ = db.execute(db.unchecked(statement))
   }
 }
 
