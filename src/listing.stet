@@ -1,23 +1,92 @@
-// The listing of the whole zone, which resolvers poll.
+// The listing of the whole zone, which resolvers poll. A poll only reads the zone's edition, and
+// the first after a change builds the listing that the rest are sent.
+import error
 import json { Json }
+import semaphore
+import tasks
+import server/compression { Precompressed }
 import server/http { Anyone, Request, Response }
 import server/verbs { Verbs }
 import ./target { Target }
-import ./zone
+import ./zone { Edition }
 
-pub fn add_routes(edit router: http.Router<Text>) { router.read("GET /zone", serve_listing) }
+const time_limit = 30s
+
+pub fn add_routes(edit router: http.Router<Text>) {
+  // With its own time limit, a poll that's waiting for a build doesn't take a resolution's slot.
+  router.with(http.Options { time_limit }, group => group.read("GET /zone", serve_listing))
+}
+
+fn serve_listing(_: Anyone, request: Request) -> Response {
+  current_listing(request).reply.response_for(request)
+}
+
+// ## Building a listing
+
+// `begun_at` is from before its rows were read.
+pub type Listing { edition: Edition, begun_at: MonotonicTime, reply: Precompressed }
 
 data Body is Json { version: Int, targets: List<Target> }
 
 // The tag is weak because the listing may be sent in several encodings.
-fn render(take snapshot: zone.Snapshot) -> Response {
+fn render(snapshot: zone.Snapshot) -> Response {
   etag = http.Version { tag: snapshot.edition.stamp, weak: true }.etag()
-  body = Body { version: snapshot.edition.version, targets: take snapshot.targets }
+  body = Body { version: snapshot.edition.version, targets: snapshot.targets }
   http.json(200, json.encode(body)).header("etag", etag).header("cache-control", "no-cache")
 }
 
-fn serve_listing(_: Anyone, request: Request) -> Response {
-  var response = render(zone.snapshot())
-  response.apply_conditions(request)
-  response
+fn build(request: Request) -> Frozen<Listing> {
+  begun_at = Clock.monotonic()
+  snapshot = zone.snapshot()
+  listing = request.compute(() => {
+    Frozen.of(Listing {
+      edition: snapshot.edition,
+      begun_at,
+      reply: Precompressed(render(snapshot)),
+    })
+  })
+
+  Log.line("built the listing of version {listing.edition.version}")
+  listing
+}
+
+// ## Keeping the latest
+
+pub port type Cache { latest: Frozen<Listing>? = none }
+
+// All cores share these. Only the holder of BuildTurn's one permit builds a listing.
+pub locked port Listings = Cache
+pub locked port BuildTurn = semaphore.Semaphore
+
+pub fn Cache.new() -> Cache { Cache {} }
+
+internal fn Cache.keep(edit self, take listing: Frozen<Listing>) { @latest = listing }
+
+// Returns the latest listing if it suits a poll that arrived at `arrived_at` and then saw
+// `edition`. One that was begun since then is just as fresh. Without that case, steady changes
+// would have each waiting poll build its own.
+internal fn Cache.fresh(self, edition: Edition, arrived_at: MonotonicTime) -> Frozen<Listing>? {
+  latest = try @latest
+  if latest.edition == edition or latest.begun_at > arrived_at { latest } else { none }
+}
+
+fn current_listing(request: Request) -> Frozen<Listing> {
+  arrived_at = Clock.monotonic()
+  edition = zone.edition()
+  if Listings.fresh(edition, arrived_at) is some(listing) { return listing }
+
+  semaphore.with_permit(BuildTurn, () => {
+    // A build that this poll waited for may have read its edition, or else a later one.
+    if Listings.fresh(edition, arrived_at) is some(listing) { return listing }
+    if Listings.fresh(zone.edition(), arrived_at) is some(listing) { return listing }
+
+    // Others are waiting for this build, so it goes on even if its own resolver hangs up.
+    tasks.uncanceled(time_limit, () => {
+      listing = build(request)
+      Listings.keep(listing)
+      listing
+    })
+  }) catch tasks.CancelReason(_) {
+    fail error.new(503, "The listing is still being built.", code: "busy")
+  }
 }

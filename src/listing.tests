@@ -1,5 +1,7 @@
+import gzip
 import sql
-import server/scenarios { anonymous }
+import tasks
+import server/scenarios { Checkpoint, Reply, anonymous, checkpoint, set_peer }
 import ./scenes { by_hand, with_server }
 
 with scenarios
@@ -49,5 +51,69 @@ test "a resolver that has the latest listing gets 304 until it changes" {
     expect resolver.get("/zone").status() == 304
     by_hand(add_web)
     expect resolver.get("/zone").int_at("targets.size") == 1
+  })
+}
+
+// ## Compressing once
+
+// This is enough for the listing to be worth compressing.
+const fifty_targets: Sql = """
+  insert into target (service, host, port, priority, weight)
+  select 'bulk', 'host-' || n, 80, 0, n from generate_series(1, 50) n
+  """
+
+fn poll(encoding: Str) -> Reply {
+  anonymous().with_header("accept-encoding", encoding).get("/zone")
+}
+
+fn count_builds(since: Checkpoint) -> Int {
+  since.log_lines().count(line => line.contains("built the listing"))
+}
+
+test "each resolver gets the copy that it accepts" {
+  with_server([fifty_targets], () => {
+    (plain, packed) = (poll("identity"), poll("gzip"))
+    expect plain.int_at("targets.size") == 50
+    expect packed.header("content-encoding") == "gzip"
+    expect packed.header("vary").contains("accept-encoding")
+    expect gzip.decompress(packed.bytes(), max_output: 100_000) == plain.bytes()
+  })
+}
+
+test "resolvers that poll at once share one build for each change" {
+  with_server([fifty_targets], () => {
+    since = checkpoint()
+    for version in 1..=3 {
+      for _ in 0..2 {
+        replies = tasks.map_index(20, n => poll(if n % 2 == 0 { "identity" } else { "gzip" }))
+        expect replies.all(reply => reply.header("etag") == replies[0].header("etag"))
+        expect replies[0].int_at("version") == version
+      }
+
+      expect count_builds(since) == version
+      by_hand("update target set weight = weight + 1")
+    }
+  })
+}
+
+test "a version number that's used again after a restore doesn't bring back the old listing" {
+  with_server([add_web], () => {
+    before = poll("identity")
+    by_hand("update zone set version = 0")
+    by_hand("update target set weight = 9")
+
+    after = anonymous().with_header("if-none-match", before.header("etag")).get("/zone")
+    expect after.int_at("version") == before.int_at("version")
+    expect after.int_at("targets.0.weight") == 9
+  })
+}
+
+test "the kept listing isn't served while the database can't vouch for it" {
+  with_server([add_web], () => {
+    expect poll("identity").status() == 200
+    set_peer("sql", :down)
+    expect poll("identity").status() == 503
+    set_peer("sql", :ok)
+    expect scenarios.becomes_true(1m, () => poll("identity").status() == 200)
   })
 }

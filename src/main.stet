@@ -2,6 +2,7 @@
 // NOTES.md lists the rules that must always hold.
 
 import cores
+import semaphore
 import settings
 import system
 import server/config
@@ -40,9 +41,11 @@ fn main() {
   }
 
   // The cores share what's created above. Each has its own copy of what's created inside this call.
-  cores.each(config.core_count(port), _ => {
-    with Db = opened, session.Sessions = session_sql.in_db() {
-      http.serve(host, port, http_config, access.sign_in, http.json_errors, add_routes)
-    }
-  })
+  with listing.Listings = listing.Cache.new(), listing.BuildTurn = semaphore.Semaphore.new(1) {
+    cores.each(config.core_count(port), _ => {
+      with Db = opened, session.Sessions = session_sql.in_db() {
+        http.serve(host, port, http_config, access.sign_in, http.json_errors, add_routes)
+      }
+    })
+  }
 }
