@@ -19,3 +19,9 @@
 ## Other rules
 - A tier's draws start at zero and stop just short of its total weight plus its count of zero-weight
   targets. So weights 0 and 1 get the same share.
+- A name's case and its final dot make no difference, and nor does the way an IP address is written.
+  Replies have the lower-case or shortest form. A name that ends in a number, such as `10.1`, isn't a
+  host.
+- The version starts at 0, and goes up by one for each change. A registration that changes nothing
+  makes no new version. A write to the `target` table by hand makes one too.
+- If the database can't be reached, resolutions and the listing get 503, and never an old answer.

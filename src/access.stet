@@ -2,8 +2,10 @@
 // functions.
 import sql
 import server/auth
+import server/db { Tx }
 import server/http
 import server/members_sql
+import server/row
 import server/tables
 import ./target { Target }
 
@@ -29,4 +31,11 @@ pub fn zone() -> sql.Rows<Zone> { Zone.rows().read_only() }
 // Anyone may read these columns.
 pub fn public_targets() -> sql.Rows<Target> {
   "select service, host, port, priority, weight from {Targets.rows()}"
+}
+
+// This is the only way to write targets. It waits for any other writer, and keeps the rest out
+// until `tx` ends.
+pub fn lock_targets(edit tx: Tx) -> sql.Writable<Targets, sql.Everyone> {
+  _ = row.required(tx.one<Int>("select version from {Zone.rows()} for update"))
+  Targets.rows()
 }

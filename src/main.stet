@@ -16,11 +16,13 @@ import ./database
 import ./listing
 import ./lookup
 import ./operators
+import ./registry
 
 fn add_routes(edit router: http.Router<Text>) {
   listing.add_routes(edit router)
   lookup.add_routes(edit router)
   operators.add_routes(edit router)
+  registry.add_routes(edit router)
   router.health("/healthz", () => true)
 }
 
@@ -34,7 +36,9 @@ fn main() {
   // Check the settings first, since a migration can't be undone.
   http_config.validate(host)
 
-  var opened = db.open_from_settings(db.all_serializable())
+  // Every change to a target writes the zone's row, so they queue for its lock instead of
+  // conflicting.
+  var opened = db.open_from_settings(db.all_read_committed())
   opened.migrate<database.Migrations>()
   with Db = opened {
     members.add_admin_from_env("ADMIN_NAME", "ADMIN_PASSWORD", access.accounts, access.admin_role)

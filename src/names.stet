@@ -1,6 +1,8 @@
 // Names as callers write them. Each is reduced to one spelling, so that a target can't be
 // registered under one spelling and then missed under another.
+import addr
 import error
+import ./target { Port }
 
 const max_name_size = 253
 const max_label_size = 63
@@ -23,4 +25,33 @@ pub fn Service.parse(written: Str) -> Service {
   name = canonical_name(written)
     else fail error.new(400, "A service's name has to be a DNS name.", code: "bad_service")
   Service { name }
+}
+
+// Clients would take a name such as 010.0.0.1 or 0x7f000001 for another spelling of an address.
+fn ends_in_number(name: Str) -> Bool {
+  (before, after) = name.cut_last('.')
+  label = after else before
+  if label.strip_prefix("0x") is some(hex) {
+    return hex.bytes.all(byte => byte.to_digit(16) is not none)
+  }
+
+  label.bytes.all(byte => byte.is_digit())
+}
+
+fn canonical_host(written: Str) -> Text? {
+  if addr.parse(written) is some(address) { return "{address.unmapped()}" }
+  name = try canonical_name(written)
+  if ends_in_number(name) { none } else { name }
+}
+
+// What identifies a target.
+pub type TargetKey { pub readonly service: Text, pub readonly host: Text, pub readonly port: Port }
+
+pub fn TargetKey.parse(service: Str, host: Str, port: Int) -> TargetKey {
+  TargetKey {
+    service: Service.parse(service).name,
+    host: canonical_host(host)
+      else fail error.new(400, "A host has to be a DNS name or an IP address.", code: "bad_host"),
+    port: Port.of(port) else fail error.new(400, "A port has to be 1 to 65535.", code: "bad_port"),
+  }
 }

@@ -42,3 +42,29 @@ pub fn add_operator(name: Str) -> TestClient {
   expect log_in("admin").post("/operators", credentials(name, password_of(name))).status() == 201
   log_in(name)
 }
+
+// ## Targets
+
+// `target` is a host and a port, as in "a/80".
+pub fn register(
+  client: TestClient,
+  service: Str,
+  target: Str,
+  priority: Int = 0,
+  weight: Int = 1,
+) -> Reply {
+  body = json.object().put("priority", priority).put("weight", weight).finish()
+  client.put("/services/{service}/targets/{target}", body)
+}
+
+pub fn deregister(client: TestClient, service: Str, target: Str) -> Reply {
+  client.delete("/services/{service}/targets/{target}")
+}
+
+// Returns the host that a client is sent to, or none if the service has no target.
+pub fn resolve(service: Str) -> Text? {
+  reply = anonymous().get("/services/{service}/resolve")
+  if reply.status() == 404 { none } else { reply.text_at("host") }
+}
+
+pub fn listing() -> Reply { anonymous().get("/zone") }
