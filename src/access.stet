@@ -1,9 +1,10 @@
 // Who is calling, and which rows they may reach. A statement takes each table from one of these
 // functions.
 import sql
+import server/api_keys_sql
 import server/auth
 import server/db { Tx }
-import server/http
+import server/http { SignedIn }
 import server/members_sql
 import server/row
 import server/tables
@@ -14,14 +15,24 @@ import ./target { Target }
 pub const accounts = members_sql.Accounts {}
 pub const admin_role = 1
 
+// A bearer token is a machine's key or an operator's session. A key only works on a route that
+// lists the kind "device", so on any other, a SignedIn is an operator.
 pub fn sign_in(request: http.SignInRequest) -> auth.SignIn<Text> {
-  members_sql.identify_caller(request, accounts)
+  by_key = api_keys_sql.by_api_key(request.bearer(), members_sql.account_of)
+  if by_key is :unknown { members_sql.identify_caller(request, accounts) } else { by_key }
 }
 
 // ## Tables
 
 pub type Targets {}
 Targets is tables.Shared { name = "target" }
+
+pub type Machines {}
+Machines is tables.Shared { name = "machine" }
+
+pub fn machines(_operator: SignedIn<Text>) -> sql.Writable<Machines, sql.Everyone> {
+  Machines.rows()
+}
 
 pub type Zone {}
 Zone is tables.Shared { name = "zone" }

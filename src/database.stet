@@ -1,4 +1,5 @@
 // The tables. Every statement in the program is checked against them.
+import server/api_keys_sql
 import server/db
 import server/idempotency_sql
 import server/members_sql
@@ -45,6 +46,16 @@ pub Migrations is db.Schema {
           end $$;
         create trigger advance_zone before insert or update or delete or truncate on target
           for each statement execute function advance_zone()
+        """,
+    ),
+    api_keys_sql.create_table,
+    db.step(
+      "create_machine",
+      """
+        create table machine (
+          id bigserial primary key,
+          name text collate "C" not null unique,
+          services text[] not null)
         """,
     ),
   ]

@@ -51,10 +51,12 @@ fn build(request: Request) -> Frozen<Listing> {
 }
 
 // ## Keeping the latest
+// server/cached keeps its answers as JSON, so it can't hold a Precompressed.
 
 pub port type Cache { latest: Frozen<Listing>? = none }
 
-// All cores share these. Only the holder of BuildTurn's one permit builds a listing.
+// All cores and callers share these, which is safe because the listing is public. Only the holder
+// of BuildTurn's one permit builds a listing.
 pub locked port Listings = Cache
 pub locked port BuildTurn = semaphore.Semaphore
 

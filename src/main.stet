@@ -15,12 +15,14 @@ import ./access
 import ./database
 import ./listing
 import ./lookup
+import ./machines
 import ./operators
 import ./registry
 
 fn add_routes(edit router: http.Router<Text>) {
   listing.add_routes(edit router)
   lookup.add_routes(edit router)
+  machines.add_routes(edit router)
   operators.add_routes(edit router)
   registry.add_routes(edit router)
   router.health("/healthz", () => true)

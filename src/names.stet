@@ -27,6 +27,14 @@ pub fn Service.parse(written: Str) -> Service {
   Service { name }
 }
 
+pub type MachineName { pub readonly text: Text }
+
+pub fn MachineName.parse(written: Str) -> MachineName {
+  text = canonical_name(written)
+    else fail error.new(400, "A machine's name has to be a DNS name.", code: "bad_machine")
+  MachineName { text }
+}
+
 // Clients would take a name such as 010.0.0.1 or 0x7f000001 for another spelling of an address.
 fn ends_in_number(name: Str) -> Bool {
   (before, after) = name.cut_last('.')

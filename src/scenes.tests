@@ -28,6 +28,10 @@ pub fn by_hand(statement: Sql) {
   }
 }
 
+pub fn count_rows(query: Sql) -> Int {
+  with Keys, KeyChecks = database_keys() { test_db.rows(query).size }
+}
+
 // ## Operators
 
 pub fn credentials(name: Str, password: Str) -> Text {
@@ -41,6 +45,23 @@ pub fn log_in(name: Str) -> TestClient {
 pub fn add_operator(name: Str) -> TestClient {
   expect log_in("admin").post("/operators", credentials(name, password_of(name))).status() == 201
   log_in(name)
+}
+
+// ## Machines
+
+pub fn enroll(operator: TestClient, machine: Str, services: List<Text>) -> Reply {
+  operator.put("/machines/{machine}", json.object().put("services", services).finish())
+}
+
+pub fn request_key(operator: TestClient, machine: Str) -> Reply {
+  body = json.object().put("password", password_of(operator.name)).finish()
+  operator.post("/machines/{machine}/key", body)
+}
+
+// Returns a client that has a new key for the machine.
+pub fn add_machine(operator: TestClient, name: Str, services: List<Text>) -> TestClient {
+  expect enroll(operator, name, services).status() == 204
+  as_user(name).with_header("authorization", "Bearer {request_key(operator, name).text_at("key")}")
 }
 
 // ## Targets

@@ -1,0 +1,86 @@
+// Operators enroll machines, say which services each may register for, and hand out their keys.
+import error
+import json { Json }
+import sql { Row }
+import server/account
+import server/api_keys_sql
+import server/auth
+import server/db { Page, Tx }
+import server/http { Request, Response, SignedIn }
+import server/idempotency_sql
+import server/members
+import server/owned
+import server/verbs { Verbs }
+import ./access { accounts }
+import ./names { MachineName, Service }
+
+pub fn add_routes(edit router: http.Router<Text>) {
+  router.read("GET /machines", list_machines)
+  router.change("PUT /machines/:name", enroll)
+  router.change("DELETE /machines/:name", remove)
+  router.with(members.slow, group => group.write("POST /machines/:name/key", replace_key))
+}
+
+data Machine is Json, Row { name: Text, services: List<Text> }
+
+fn list_machines(operator: SignedIn<Text>, paging: owned.Wanted<1_000>) -> Page<Machine> {
+  db.page<Machine>(access.machines(operator), "name", paging.page())
+}
+
+data Enrollment is Json { services: List<Text> }
+
+fn enroll(operator: SignedIn<Text>, edit tx: Tx, name: Str, enrollment: Enrollment) {
+  machine = MachineName.parse(name)
+  var services = enrollment.services.map(service => Service.parse(service).name).sorted()
+  services.dedup()
+  tx.execute("""
+    insert into {access.machines(operator)} (name, services) values ({machine.text}, {services}::text[])
+    on conflict (name) do update set services = excluded.services
+    """)
+}
+
+// Returns the machine's id, and makes other operators' changes to it wait. The machine's own writes
+// can go on. They hold its key, so blocking them would deadlock with revoking that.
+fn lock_machine(operator: SignedIn<Text>, edit tx: Tx, name: MachineName) -> Int {
+  error.found(
+    tx.one<Int>(
+      "select id from {access.machines(operator)} where name = {name.text} for no key update"
+    )
+  )
+}
+
+fn remove(operator: SignedIn<Text>, edit tx: Tx, name: Str) {
+  id = lock_machine(operator, edit tx, MachineName.parse(name))
+  api_keys_sql.revoke_device_keys(edit tx, "{id}")
+  tx.must_change("delete from {access.machines(operator)} where id = {id}")
+}
+
+data Confirmation is Json { password: account.Password }
+
+// A key outlasts the session that made it, so this asks for the operator's password. The machine's
+// last key stops working.
+fn replace_key(
+  operator: SignedIn<Text>,
+  request: Request,
+  name: Str,
+  given: Confirmation,
+) -> Response {
+  machine = MachineName.parse(name)
+  members.confirm_caller(request, operator, given.password, accounts)
+  idempotency_sql.write(request, operator, tx => {
+    device = "{lock_machine(operator, edit tx, machine)}"
+    api_keys_sql.revoke_device_keys(edit tx, device)
+
+    token = auth.new_prefixed_token("key_")
+    options = api_keys_sql.Options { sessions: accounts.sessions() }
+    _ = api_keys_sql.add(
+      edit tx,
+      operator,
+      "machine",
+      token,
+      options,
+      api_keys_sql.device_key_rights(device),
+    )
+    http.json_with_token(201, "key", token)
+  })
+}
