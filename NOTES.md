@@ -25,3 +25,7 @@
 - The version starts at 0, and goes up by one for each change. A registration that changes nothing
   makes no new version. A write to the `target` table by hand makes one too.
 - If the database can't be reached, resolutions and the listing get 503, and never an old answer.
+- A target belongs to whoever first registered it. An operator's change to a machine's target leaves it
+  the machine's, so the machine's next registration replaces that priority and weight.
+- A machine may register any host and port, under the services that it's enrolled for.
+- A machine's key outlasts the operator who issued it. To end it, issue another or remove the machine.

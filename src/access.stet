@@ -8,6 +8,7 @@ import server/http { SignedIn }
 import server/members_sql
 import server/row
 import server/tables
+import ./rights { Actor }
 import ./target { Target }
 
 // ## Callers
@@ -49,4 +50,19 @@ pub fn public_targets() -> sql.Rows<Target> {
 pub fn lock_targets(edit tx: Tx) -> sql.Writable<Targets, sql.Everyone> {
   _ = row.required(tx.one<Int>("select version from {Zone.rows()} for update"))
   Targets.rows()
+}
+
+// Locks the targets for an operator or a machine, and says which it is. Neither a machine's key nor
+// its services can be taken away before `tx` ends without that change seeing what `tx` wrote.
+pub fn lock_targets_as(
+  caller: SignedIn<Text>,
+  edit tx: Tx,
+) -> (Actor, sql.Writable<Targets, sql.Everyone>) {
+  if api_keys_sql.caller_key_id(caller) is none { return (:operator, lock_targets(edit tx)) }
+
+  // The key is locked before the zone, as it is when a machine is removed.
+  id = api_keys_sql.lock_device(edit tx, caller).to_int() else panic("a device is a machine's id")
+  targets = lock_targets(edit tx)
+  services = tx.one<List<Text>>("select services from {Machines.rows()} where id = {id}")
+  (:machine(id, row.required(services)), targets)
 }

@@ -58,5 +58,12 @@ pub Migrations is db.Schema {
           services text[] not null)
         """,
     ),
+    db.step(
+      "add_target_machine",
+      """
+        alter table target add column machine_id bigint references machine;
+        create index target_by_machine on target (machine_id)
+        """,
+    ),
   ]
 }

@@ -10,9 +10,11 @@ import server/http { Request, Response, SignedIn }
 import server/idempotency_sql
 import server/members
 import server/owned
+import server/row
 import server/verbs { Verbs }
 import ./access { accounts }
 import ./names { MachineName, Service }
+import ./registry
 
 pub fn add_routes(edit router: http.Router<Text>) {
   router.read("GET /machines", list_machines)
@@ -33,10 +35,13 @@ fn enroll(operator: SignedIn<Text>, edit tx: Tx, name: Str, enrollment: Enrollme
   machine = MachineName.parse(name)
   var services = enrollment.services.map(service => Service.parse(service).name).sorted()
   services.dedup()
-  tx.execute("""
+  id = row.required(tx.execute_one<Int>("""
     insert into {access.machines(operator)} (name, services) values ({machine.text}, {services}::text[])
     on conflict (name) do update set services = excluded.services
-    """)
+    returning id
+    """))
+
+  registry.deregister_machine(edit tx, id, kept: services)
 }
 
 // Returns the machine's id, and makes other operators' changes to it wait. The machine's own writes
@@ -49,9 +54,11 @@ fn lock_machine(operator: SignedIn<Text>, edit tx: Tx, name: MachineName) -> Int
   )
 }
 
+// Revoking the key waits for the machine's writes, so no target of its can turn up afterward.
 fn remove(operator: SignedIn<Text>, edit tx: Tx, name: Str) {
   id = lock_machine(operator, edit tx, MachineName.parse(name))
   api_keys_sql.revoke_device_keys(edit tx, "{id}")
+  registry.deregister_machine(edit tx, id, kept: [])
   tx.must_change("delete from {access.machines(operator)} where id = {id}")
 }
 

@@ -1,5 +1,6 @@
 // Registering and deregistering targets. Each change begins by locking the zone, so changes take
 // turns, and what one has checked is still true when it commits.
+import error
 import json { Json }
 import sql { Row }
 import server/db { Tx }
@@ -7,15 +8,21 @@ import server/http { SignedIn }
 import server/verbs { Verbs }
 import ./access
 import ./names { TargetKey }
+import ./rights
 import ./target { Priority, Weight }
 import ./zone
 
 pub fn add_routes(edit router: http.Router<Text>) {
-  router.change("PUT /services/:service/targets/:host/:port", register)
-  router.change("DELETE /services/:service/targets/:host/:port", deregister)
+  router.with(http.Options { caller_kinds: ["_", "device"] }, group => {
+    group.change("PUT /services/:service/targets/:host/:port", register)
+    group.change("DELETE /services/:service/targets/:host/:port", deregister)
+  })
 }
 
 data Ranking is Json, Row { priority: Priority, weight: Weight }
+
+// `machine_id` is the machine that registered it, or none if an operator did.
+data Stored is Row { ranking: Ranking, machine_id: Int? }
 
 // The zone's version when the change was done. The listing of that version shows it.
 data Done is Json { version: Int }
@@ -28,7 +35,7 @@ fn has_key(key: TargetKey) -> sql.Fragment<access.Targets> {
 
 // Every write makes a new version for all resolvers to download, so a repeat writes nothing.
 fn register(
-  _: SignedIn<Text>,
+  caller: SignedIn<Text>,
   edit tx: Tx,
   service: Str,
   host: Str,
@@ -36,26 +43,43 @@ fn register(
   ranking: Ranking,
 ) -> Done {
   key = TargetKey.parse(service, host, port)
-  targets = access.lock_targets(edit tx)
-  match tx.one<Ranking>("select * from {targets} where {has_key(key)}") {
+  (actor, targets) = access.lock_targets_as(caller, edit tx)
+  rights.check_service(actor, key.service)
+
+  match tx.one<Stored>("select * from {targets} where {has_key(key)}") {
     none => tx.execute("""
-      insert into {targets} (service, host, port, priority, weight)
-      values ({key.service}, {key.host}, {key.port}, {ranking.priority}, {ranking.weight})
+      insert into {targets} (service, host, port, priority, weight, machine_id)
+      values ({key.service}, {key.host}, {key.port}, {ranking.priority}, {ranking.weight},
+        {actor.machine_id()})
       """)
-    some(stored) => if stored != ranking {
-      tx.must_change("""
-        update {targets} set priority = {ranking.priority}, weight = {ranking.weight}
-        where {has_key(key)}
-        """)
+    some(stored) => {
+      rights.check_owner(actor, stored.machine_id)
+      if stored.ranking != ranking {
+        tx.must_change("""
+          update {targets} set priority = {ranking.priority}, weight = {ranking.weight}
+          where {has_key(key)}
+          """)
+      }
     }
   }
 
   done(edit tx)
 }
 
-fn deregister(_: SignedIn<Text>, edit tx: Tx, service: Str, host: Str, port: Int) -> Done {
+fn deregister(caller: SignedIn<Text>, edit tx: Tx, service: Str, host: Str, port: Int) -> Done {
   key = TargetKey.parse(service, host, port)
-  targets = access.lock_targets(edit tx)
+  (actor, targets) = access.lock_targets_as(caller, edit tx)
+  stored = error.found(tx.one<Stored>("select * from {targets} where {has_key(key)}"))
+  rights.check_owner(actor, stored.machine_id)
   tx.must_change("delete from {targets} where {has_key(key)}")
   done(edit tx)
+}
+
+// Deregisters all of a machine's targets, apart from those of the services in `kept`.
+pub fn deregister_machine(edit tx: Tx, machine_id: Int, kept: [Text]) {
+  targets = access.lock_targets(edit tx)
+  is_lost: sql.Fragment<access.Targets> = "machine_id = {machine_id} and service <> all({kept})"
+  if tx.one<Int>("select port from {targets} where {is_lost} limit 1") is not none {
+    tx.must_change("delete from {targets} where {is_lost}")
+  }
 }
