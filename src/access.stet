@@ -45,19 +45,18 @@ pub fn public_targets() -> sql.Rows<Target> {
   "select service, host, port, priority, weight from {Targets.rows()}"
 }
 
+pub type LockedTargets = sql.Writable<Targets, sql.Everyone>
+
 // This is the only way to write targets. It waits for any other writer, and keeps the rest out
 // until `tx` ends.
-pub fn lock_targets(edit tx: Tx) -> sql.Writable<Targets, sql.Everyone> {
+pub fn lock_targets(edit tx: Tx) -> LockedTargets {
   _ = row.required(tx.one<Int>("select version from {Zone.rows()} for update"))
   Targets.rows()
 }
 
 // Locks the targets for an operator or a machine, and says which it is. Neither a machine's key nor
 // its services can be taken away before `tx` ends without that change seeing what `tx` wrote.
-pub fn lock_targets_as(
-  caller: SignedIn<Text>,
-  edit tx: Tx,
-) -> (Actor, sql.Writable<Targets, sql.Everyone>) {
+pub fn lock_targets_as(caller: SignedIn<Text>, edit tx: Tx) -> (Actor, LockedTargets) {
   if api_keys_sql.caller_key_id(caller) is none { return (:operator, lock_targets(edit tx)) }
 
   // The key is locked before the zone, as it is when a machine is removed.

@@ -5,10 +5,12 @@ import json { Json }
 import sql { Row }
 import server/db { Tx }
 import server/http { SignedIn }
+import server/row
 import server/verbs { Verbs }
 import ./access
 import ./names { TargetKey }
-import ./rights
+import ./quota { Usage }
+import ./rights { Actor }
 import ./target { Priority, Weight }
 import ./zone
 
@@ -33,6 +35,14 @@ fn has_key(key: TargetKey) -> sql.Fragment<access.Targets> {
   "service = {key.service} and host = {key.host} and port = {key.port}"
 }
 
+fn usage_beside(edit tx: Tx, targets: access.LockedTargets, key: TargetKey, actor: Actor) -> Usage {
+  row.required(tx.one<Usage>("""
+    select (select count(*) from {targets}) as in_zone,
+      (select count(*) from {targets} where service = {key.service}) as in_service,
+      (select count(*) from {targets} where machine_id = {actor.machine_id()}) as of_machine
+    """))
+}
+
 // Every write makes a new version for all resolvers to download, so a repeat writes nothing.
 fn register(
   caller: SignedIn<Text>,
@@ -47,11 +57,14 @@ fn register(
   rights.check_service(actor, key.service)
 
   match tx.one<Stored>("select * from {targets} where {has_key(key)}") {
-    none => tx.execute("""
-      insert into {targets} (service, host, port, priority, weight, machine_id)
-      values ({key.service}, {key.host}, {key.port}, {ranking.priority}, {ranking.weight},
-        {actor.machine_id()})
-      """)
+    none => {
+      usage_beside(edit tx, targets, key, actor).check_room()
+      tx.execute("""
+        insert into {targets} (service, host, port, priority, weight, machine_id)
+        values ({key.service}, {key.host}, {key.port}, {ranking.priority}, {ranking.weight},
+          {actor.machine_id()})
+        """)
+    }
     some(stored) => {
       rights.check_owner(actor, stored.machine_id)
       if stored.ranking != ranking {
