@@ -14,7 +14,9 @@ const time_limit = 30s
 
 pub fn add_routes(edit router: http.Router<Text>) {
   // With its own time limit, a poll that's waiting for a build doesn't take a resolution's slot.
-  router.with(http.Options { time_limit }, group => group.read("GET /zone", serve_listing))
+  // Building the largest zone needs more than the usual CPU limit, but only a change sets that off.
+  options = http.Options { time_limit, cpu: 10s }
+  router.with(options, group => group.read("GET /zone", serve_listing))
 }
 
 fn serve_listing(_: Anyone, request: Request) -> Response {

@@ -1,0 +1,53 @@
+#!/usr/bin/env python3
+"""The most targets that the limits allow, all with the longest names, and a crowd of resolvers."""
+import gzip
+import json
+from concurrent.futures import ThreadPoolExecutor
+
+from harness import run_sql, running
+
+PADDING = ".".join(["x" * 63] * 3)
+GZIP = {"accept-encoding": "gzip"}
+
+
+def long_name(n):
+    return f"{PADDING}.n{n:060}"
+
+
+def fill():
+    """Adds all but one of the targets of ten full services."""
+    run_sql(f"""
+        insert into target (service, host, port, priority, weight)
+        select '{PADDING}.n' || lpad((n % 10)::text, 60, '0'),
+            '{PADDING}.n' || md5(n::text) || left(md5((-n)::text), 28), 65535, 65535, 65535
+        from generate_series(1, 99999) n""")
+
+
+with running() as server, ThreadPoolExecutor(100) as pool:
+    fill()
+    service = f"/services/{long_name(0)}"
+    last = f"{service}/targets/{long_name(0)}/65535"
+    admin = server.log_in()
+    key = server.add_machine(admin, long_name(0), [long_name(n) for n in range(250)])
+    assert server.call("PUT", last, {"priority": 65535, "weight": 65535}, key) == {"version": 2}
+    assert len(server.call("GET", f"{service}/targets")["targets"]) == 10_000
+    assert server.call("GET", f"{service}/resolve")["service"] == long_name(0)
+
+    replies = list(pool.map(lambda _: server.send("GET", "/zone", headers=GZIP), range(100)))
+    response, packed = replies[0]
+    for each, data in replies:
+        assert each.status == 200 and data == packed, (each.status, len(data), data[:200])
+    assert server.builds() == [2]
+
+    listing = server.call("GET", "/zone")
+    assert listing["version"] == 2 and len(listing["targets"]) == 100_000
+    assert json.loads(gzip.decompress(packed)) == listing
+
+    has_latest = dict(GZIP, **{"if-none-match": response.getheader("etag")})
+    polls = pool.map(lambda _: server.send("GET", "/zone", headers=has_latest), range(3000))
+    assert all(each.status == 304 for each, _ in polls)
+
+    # The last listing is still held while the next is built.
+    server.call("DELETE", f"/machines/{long_name(0)}", token=admin, status=204)
+    assert len(server.call("GET", "/zone")["targets"]) == 99_999
+    assert server.builds() == [2, 3]
