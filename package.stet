@@ -5,6 +5,10 @@ limits src/main.stet
   may listen on ($HOST or 127.0.0.1):($PORT or 8080)
   may connect to $DATABASE_URL
 
-  // One file says which rows a statement can reach. Plain SQL can reach any (stet doc POSTGRES).
+  // One file says which rows a statement can reach. Plain SQL can reach any.
   only src/access may use server/tables
   nobody may use db.unchecked
+
+  // Every write to a target goes through the registry's checks, and every key through an operator.
+  only src/registry may use src/access.lock_targets, src/access.lock_targets_as
+  only src/machines may use server/api_keys_sql.add
