@@ -75,15 +75,10 @@ pub proof fn each_target_gets_its_share(tier: [Target], at: Int) {
     == if tier[at].weight > 0 { tier[at].weight } else { 1 }
 
   (from, to) = (range_of(tier[..at]), range_of(tier[..at + 1]))
-  prove 0 <= from <= to <= range_of(tier)
   run_size(from, to, range_of(tier))
-  count_same(
-    range_list(0, range_of(tier)),
-    draw => is_draw_for(tier, at, draw),
-    draw => from <= draw < to,
-  )
 }
 
+// Counts the draws below `range` that fall in one run.
 proof fn run_size(from: Int, to: Int, range: Int) {
   require 0 <= from <= to, 0 <= range
 
