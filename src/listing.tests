@@ -54,6 +54,34 @@ test "a resolver that has the latest listing gets 304 until it changes" {
   })
 }
 
+// A poll reads the edition, and then its build waits for the targets.
+test "a listing matches its version when a change commits during its build" {
+  with_server([add_web], () => {
+    change: Sql = each(
+      "insert into target (service, host, port, priority, weight) values ('web', 'b', 80, 1, 2)",
+      "update target set weight = 9",
+      "delete from target",
+      "truncate target",
+    )
+
+    during = scenes.interrupt("target", change, () => scenes.listing().body)
+    after = scenes.listing()
+    expect after.int_at("version") == 2
+    before =
+      `{"version":1,"targets":[{"service":"web","host":"a","port":80,"priority":1,"weight":2}]}`
+    expect during == before or during == after.body
+  })
+}
+
+// Postgres hides a rewritten table's rows from older snapshots, and a rewrite makes no new version.
+test "a listing is whole when a migration rewrites the table during its build" {
+  with_server([add_web], () => {
+    rewrite: Sql = "alter table target add column salt float8 default random()"
+    expect scenes.interrupt("target", rewrite, () => scenes.listing()).int_at("targets.size") == 1
+    expect scenes.listing().int_at("targets.size") == 1
+  })
+}
+
 // ## Compressing once
 
 // This is enough for the listing to be worth compressing.

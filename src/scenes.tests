@@ -3,6 +3,7 @@
 import json
 import keys { FakeKeys }
 import sql
+import tasks
 import server/db { Schema }
 import server/scenarios { Reply, TestClient, anonymous, as_user }
 import server/test_db
@@ -12,7 +13,7 @@ import ./main
 pub fn password_of(name: Str) -> Text { "the password of {name}" }
 
 // The test database accepts any client, so its password is empty.
-fn database_keys() -> FakeKeys { FakeKeys.with_keys([("DATABASE_URL", "".bytes)]) }
+pub fn database_keys() -> FakeKeys { FakeKeys.with_keys([("DATABASE_URL", "".bytes)]) }
 
 pub fn with_server(inserts: [Sql] = [], scene: fn()) {
   with Keys, KeyChecks = database_keys() {
@@ -25,6 +26,30 @@ pub fn with_server(inserts: [Sql] = [], scene: fn()) {
 pub fn by_hand(statement: Sql) {
   with Keys, KeyChecks = database_keys(), db.Pool = db.new_pool(), db.Db = test_db.of_scene() {
     _ = db.execute(db.unchecked(statement))
+  }
+}
+
+// Like `by_hand`, but the change commits while `reader` is waiting to read `table`.
+pub fn interrupt<R: Copy + Owned>(table: Sql, change: Sql, reader: concurrent fn() -> R) -> R {
+  is_waiting: Sql = """
+    select 1 from pg_locks join pg_database on pg_database.oid = database
+    where datname = current_database() and not granted
+    """
+
+  with Keys, KeyChecks = database_keys(), db.Pool = db.new_pool(), db.Db = test_db.of_scene() {
+    (answer, _) = tasks.all(
+      () => {
+        scenarios.wait(500ms)  // for the lock to be taken
+        reader()
+      },
+      () => db.transaction_no_retry(tx => {
+        _ = tx.execute_and_count(db.unchecked("lock table {table}"))
+        expect scenarios.becomes_true(2s, () => not test_db.rows(is_waiting).is_empty())
+        _ = tx.execute_and_count(db.unchecked(change))
+      }),
+    )
+
+    answer
   }
 }
 

@@ -18,10 +18,26 @@ pub fn edition_in(edit tx: Tx) -> Edition { row.required(tx.one<Edition>(edition
 
 pub data Snapshot { edition: Edition, targets: List<Target> }
 
-// Both statements see the same moment, so the targets are exactly those of the edition.
+// A `truncate` or a migration may give the table new storage, in which an older snapshot can't find
+// its rows. pg_class is read as of the snapshot, but pg_relation_filenode is always up to date.
+fn sees_its_own_targets(edit tx: Tx) -> Bool {
+  row.required(tx.one<Bool>("""
+    select relfilenode is not distinct from pg_relation_filenode(oid) from pg_class
+    where oid = 'target'::regclass
+    """))
+}
+
+// The statements all see the same moment, so the targets are exactly those of the edition.
+fn snapshot_in(edit tx: Tx) -> Snapshot? {
+  edition = edition_in(edit tx)
+  targets = tx.all<Target>("select * from {access.public_targets()} order by service, host, port")
+
+  // This has to come last. Reading the table locks it, so its storage can no longer change.
+  if sees_its_own_targets(edit tx) { Snapshot { edition, targets } } else { none }
+}
+
 pub fn snapshot() -> Snapshot {
-  db.snapshot(tx => Snapshot {
-    edition: edition_in(edit tx),
-    targets: tx.all<Target>("select * from {access.public_targets()} order by service, host, port"),
-  })
+  loop {
+    if db.snapshot(tx => snapshot_in(edit tx)) is some(whole) { return whole }
+  }
 }
