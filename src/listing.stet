@@ -20,8 +20,19 @@ pub fn add_routes(edit router: http.Router<Text>) {
 }
 
 fn serve_listing(_: Anyone, request: Request) -> Response {
+  claim if succeeds {
+    any current_listing(_) returned listing {
+      any Precompressed.response_for(kept, _) returned reply {
+        identical(kept, listing.reply) and identical(reply, result)
+      }
+    }
+  }
+
   current_listing(request).reply.response_for(request)
 }
+
+// Claims name this, to tell this module's readings of the clock from the database driver's.
+fn now() -> MonotonicTime { Clock.monotonic() }
 
 // ## Building a listing
 
@@ -32,13 +43,28 @@ data Body is Json { version: Int, targets: List<Target> }
 
 // The tag is weak because the listing may be sent in several encodings.
 fn render(snapshot: zone.Snapshot) -> Response {
+  claim result.bytes()
+    == json.encode(Body { version: snapshot.edition.version, targets: snapshot.targets }).bytes
+
   etag = http.Version { tag: snapshot.edition.stamp, weak: true }.etag()
   body = Body { version: snapshot.edition.version, targets: snapshot.targets }
   http.json(200, json.encode(body)).header("etag", etag).header("cache-control", "no-cache")
 }
 
 fn build(request: Request) -> Frozen<Listing> {
-  begun_at = Clock.monotonic()
+  // Its edition and its reply both come from one snapshot, which it takes itself.
+  claim if succeeds {
+    any zone.snapshot() returned snapshot {
+      result.edition == snapshot.edition
+        and identical(result.reply, Precompressed(render(snapshot)))
+    }
+  }
+
+  // `begun_at` is never from after the rows were read.
+  claim if succeeds { now returned result.begun_at }
+  claim after zone.snapshot() returned _ { now never called }
+
+  begun_at = now()
   snapshot = zone.snapshot()
   listing = request.compute(() => {
     Frozen.of(Listing {
@@ -70,12 +96,25 @@ internal fn Cache.keep(edit self, take listing: Frozen<Listing>) { @latest = lis
 // `edition`. One that was begun since then is just as fresh. Without that case, steady changes
 // would have each waiting poll build its own.
 internal fn Cache.fresh(self, edition: Edition, arrived_at: MonotonicTime) -> Frozen<Listing>? {
+  claim result is none or identical(result, @latest)
+  claim (result is not none)
+    == (@latest is some(kept) and (kept.edition == edition or kept.begun_at > arrived_at))
+
   latest = try @latest
   if latest.edition == edition or latest.begun_at > arrived_at { latest } else { none }
 }
 
 fn current_listing(request: Request) -> Frozen<Listing> {
-  arrived_at = Clock.monotonic()
+  // A poll is never sent a listing that was out of date before it arrived. Either it built its own,
+  // or the cache accepted one for an edition and a time that were both read during this poll.
+  claim if succeeds {
+    (any build(_) returned built { identical(built, result) })
+      or any Listings.fresh(edition, time) returned some(kept) {
+        identical(kept, result) and zone.edition returned edition and now returned time
+      }
+  }
+
+  arrived_at = now()
   edition = zone.edition()
   if Listings.fresh(edition, arrived_at) is some(listing) { return listing }
 

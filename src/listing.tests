@@ -1,7 +1,7 @@
 import gzip
 import sql
 import tasks
-import server/scenarios { Checkpoint, Reply, anonymous, checkpoint, set_peer }
+import server/scenarios { Checkpoint, Reply, anonymous, checkpoint, set_peer, wait }
 import ./scenes { by_hand, with_server }
 
 with scenarios
@@ -124,6 +124,50 @@ test "resolvers that poll at once share one build for each change" {
   })
 }
 
+// This stands in for a change that commits during a build, while a lock on the targets holds it up.
+fn advance_edition() {
+  by_hand("update zone set version = version + 1, stamp = gen_random_uuid()")
+}
+
+fn poll_after(delay: Duration) -> Int {
+  wait(delay)
+  poll("identity").int_at("version")
+}
+
+test "a poll that follows a change doesn't share a build that began before it" {
+  with_server([add_web], () => {
+    (_, early, late) = tasks.all(
+      () => scenes.hold_up("target", () => wait(2s)),
+      () => poll_after(500ms),
+      () => {
+        wait(1s)
+        advance_edition()
+        poll_after(0s)
+      },
+    )
+
+    expect (early, late) == (1, 2)
+  })
+}
+
+// The database is slow, so that the zone changes again during each build.
+test "polls that waited for a build share the next one, even if the zone keeps changing" {
+  with_server([add_web], () => {
+    since = checkpoint()
+    set_peer("sql", :slow(50ms))
+    (_, _, versions) = tasks.all(
+      () => scenes.hold_up("target", () => wait(2500ms)),
+      () => {
+        for _ in 0..30 { advance_edition() }
+      },
+      () => tasks.map_index(6, n => poll_after(500ms + 300ms * n)),
+    )
+
+    expect count_builds(since) == 2
+    expect versions[1..].all(version => version == versions[1]) and versions[1] > versions[0]
+  })
+}
+
 test "a version number that's used again after a restore doesn't bring back the old listing" {
   with_server([add_web], () => {
     before = poll("identity")
@@ -144,4 +188,40 @@ test "the kept listing isn't served while the database can't vouch for it" {
     set_peer("sql", :ok)
     expect scenarios.becomes_true(1m, () => poll("identity").status() == 200)
   })
+}
+
+// ## Which listing suits a poll
+
+fn edition(version: Int, stamp: Str = "a") -> Edition { Edition { version, stamp } }
+
+fn listing_of(version: Int, begun_at: MonotonicTime) -> Frozen<Listing> {
+  Frozen.of(Listing {
+    edition: edition(version),
+    begun_at,
+    reply: Precompressed(http.json(200, "[]")),
+  })
+}
+
+test "a kept listing suits a poll that saw its edition, or that arrived before it was begun" {
+  begun_at = now()
+  var cache = Cache.new()
+  expect cache.fresh(edition(5), begun_at) is none
+
+  cache.keep(listing_of(5, begun_at))
+  for arrived_at in [begun_at, begun_at + 1us, begun_at + 24h] {
+    expect cache.fresh(edition(5), arrived_at)?.edition == edition(5)
+    for other in [edition(4), edition(6), edition(5, "restored")] {
+      expect cache.fresh(other, arrived_at) is none
+    }
+  }
+
+  for seen in [edition(4), edition(5), edition(6), edition(5, "restored")] {
+    expect cache.fresh(seen, begun_at - 1us)?.edition == edition(5)
+  }
+}
+
+test "the cache keeps the last listing, even if a restore has lowered the version" {
+  var cache = Cache.new()
+  for version in [5, 2] { cache.keep(listing_of(version, now())) }
+  expect cache.fresh(edition(2), now()) is not none and cache.fresh(edition(5), now()) is none
 }

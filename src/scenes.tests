@@ -29,32 +29,39 @@ pub fn by_hand(statement: Sql) {
   }
 }
 
+// Keeps everyone else out of `table` until `meanwhile` returns, and then commits `change`.
+pub fn hold_up(table: Sql, change: Sql? = none, meanwhile: fn()) {
+  with Keys, KeyChecks = database_keys(), db.Pool = db.new_pool(), db.Db = test_db.of_scene() {
+    db.transaction_no_retry(tx => {
+      _ = tx.execute_and_count(db.unchecked("lock table {table}"))
+      meanwhile()
+      if change is some(statement) { _ = tx.execute_and_count(db.unchecked(statement)) }
+    })
+  }
+}
+
 // Like `by_hand`, but the change commits while `reader` is waiting to read `table`.
 pub fn interrupt<R: Copy + Owned>(table: Sql, change: Sql, reader: concurrent fn() -> R) -> R {
-  is_waiting: Sql = """
+  waiters: Sql = """
     select 1 from pg_locks join pg_database on pg_database.oid = database
     where datname = current_database() and not granted
     """
 
-  with Keys, KeyChecks = database_keys(), db.Pool = db.new_pool(), db.Db = test_db.of_scene() {
-    (answer, _) = tasks.all(
-      () => {
-        scenarios.wait(500ms)  // for the lock to be taken
-        reader()
-      },
-      () => db.transaction_no_retry(tx => {
-        _ = tx.execute_and_count(db.unchecked("lock table {table}"))
-        expect scenarios.becomes_true(2s, () => not test_db.rows(is_waiting).is_empty())
-        _ = tx.execute_and_count(db.unchecked(change))
-      }),
-    )
+  (answer, _) = tasks.all(
+    () => {
+      scenarios.wait(500ms)  // for the lock to be taken
+      reader()
+    },
+    () => hold_up(table, change, () => {
+      expect scenarios.becomes_true(2s, () => count_rows(waiters) > 0)
+    }),
+  )
 
-    answer
-  }
+  answer
 }
 
 pub fn count_rows(query: Sql) -> Int {
-  with Keys, KeyChecks = database_keys() { test_db.rows(query).size }
+  with Keys, KeyChecks = database_keys(), db.Pool = db.new_pool() { test_db.rows(query).size }
 }
 
 // ## Operators
