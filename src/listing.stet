@@ -60,6 +60,8 @@ fn build(request: Request) -> Frozen<Listing> {
     }
   }
 
+  claim Precompressed.new.calls.size <= 1
+
   // `begun_at` is never from after the rows were read.
   claim if succeeds { now returned result.begun_at }
   claim after zone.snapshot() returned _ { now never called }
@@ -112,6 +114,16 @@ fn current_listing(request: Request) -> Frozen<Listing> {
       or any Listings.fresh(edition, time) returned some(kept) {
         identical(kept, result) and zone.edition returned edition and now returned time
       }
+  }
+
+  // It builds at most once, only when the cache has nothing for it, and keeps what it builds.
+  claim build.calls.size <= 1
+  claim before build(_) {
+    last Listings.fresh(edition, _) returned none and last zone.edition returned edition
+  }
+
+  claim after build(_) returned built {
+    any Listings.keep(kept) returned _ { identical(kept, built) }
   }
 
   arrived_at = now()

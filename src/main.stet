@@ -2,6 +2,7 @@
 // NOTES.md lists the rules that must always hold.
 
 import cores
+import gzip
 import semaphore
 import settings
 import system
@@ -18,6 +19,17 @@ import ./lookup
 import ./machines
 import ./operators
 import ./registry
+
+// Nothing is compressed except by a build of the listing.
+claim never uses gzip.compress except [listing.build]
+
+// A poll asks the cache again, builds and keeps the result, all while it holds the turn.
+claim never uses listing.build except [listing.current_listing]
+claim before listing.build(_) inside semaphore.with_permit { listing.Cache.fresh returned none }
+
+claim before listing.Cache.keep(_, kept) inside semaphore.with_permit {
+  any listing.build(_) returned built { identical(built, kept) }
+}
 
 fn add_routes(edit router: http.Router<Text>) {
   listing.add_routes(edit router)

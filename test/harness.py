@@ -25,6 +25,7 @@ class Server:
     def __init__(self, port):
         self.port = port
         self.log_path = f"server-{port}.log"
+        self.pid = None
 
     def connect(self):
         return contextlib.closing(http.client.HTTPConnection("127.0.0.1", self.port, timeout=60))
@@ -59,6 +60,12 @@ class Server:
         self.call("PUT", f"/machines/{name}", {"services": services}, token, 204)
         return self.call("POST", f"/machines/{name}/key", {"password": PASSWORD}, token, 201)["key"]
 
+    def cpu_ticks(self):
+        """Returns the CPU time that this server has used, in the kernel and outside it."""
+        with open(f"/proc/{self.pid}/stat") as stat:
+            fields = stat.read().rpartition(")")[2].split()
+        return int(fields[11]) + int(fields[12])
+
     def builds(self):
         """Returns the version of each listing that this server has built."""
         with open(self.log_path) as log:
@@ -72,6 +79,7 @@ def running(port_offset=0):
     settings = dict(os.environ, PORT=str(server.port), ADMIN_NAME="admin", ADMIN_PASSWORD=PASSWORD)
     with open(server.log_path, "w") as log:
         process = subprocess.Popen([os.environ["PROGRAM"]], env=settings, stdout=log, stderr=log)
+    server.pid = process.pid
     try:
         wait_until(server.is_up, "the server to start")
         yield server
