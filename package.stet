@@ -10,5 +10,5 @@ limits src/main.stet
   nobody may use db.unchecked
 
   // Every write to a target goes through the registry's checks, and every key through an operator.
-  only src/registry may use src/access.lock_targets, src/access.lock_targets_as
+  only src/registry may use src/access.lock_targets_as
   only src/machines may use server/api_keys_sql.add

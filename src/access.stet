@@ -47,16 +47,27 @@ pub fn public_targets() -> sql.Rows<Target> {
 
 pub type LockedTargets = sql.Writable<Targets, sql.Everyone>
 
-// This is the only way to write targets. It waits for any other writer, and keeps the rest out
-// until `tx` ends.
-pub fn lock_targets(edit tx: Tx) -> LockedTargets {
+// Waits for any other writer, and keeps the rest out until `tx` ends.
+fn lock_targets(edit tx: Tx) -> LockedTargets {
   _ = row.required(tx.one<Int>("select version from {Zone.rows()} for update"))
   Targets.rows()
 }
 
-// Locks the targets for an operator or a machine, and says which it is. Neither a machine's key nor
-// its services can be taken away before `tx` ends without that change seeing what `tx` wrote.
+// This is the only way to write targets. It locks them for an operator or a machine, and says which
+// it is. Neither a machine's key nor its services can be taken away before `tx` ends without that
+// change seeing what `tx` wrote.
 pub fn lock_targets_as(caller: SignedIn<Text>, edit tx: Tx) -> (Actor, LockedTargets) {
+  claim if succeeds { lock_targets returned _ }
+
+  // Whoever signed in with a key acts as that key's machine, and never as an operator.
+  claim if succeeds {
+    (result.0 is :operator) == (api_keys_sql.caller_key_id(caller) is none)
+  }
+
+  claim if succeeds and result.0 is :machine(id, _) {
+    any api_keys_sql.lock_device(_, _) returned device { device.to_int() == id }
+  }
+
   if api_keys_sql.caller_key_id(caller) is none { return (:operator, lock_targets(edit tx)) }
 
   // The key is locked before the zone, as it is when a machine is removed.

@@ -31,17 +31,21 @@ fn list_machines(operator: SignedIn<Text>, paging: owned.Wanted<1_000>) -> Page<
 
 data Enrollment is Json { services: List<Text> }
 
+// Returns the machine's id.
+fn upsert(operator: SignedIn<Text>, edit tx: Tx, name: MachineName, services: [Text]) -> Int {
+  row.required(tx.execute_one<Int>("""
+    insert into {access.machines(operator)} (name, services) values ({name.text}, {services}::text[])
+    on conflict (name) do update set services = excluded.services
+    returning id
+    """))
+}
+
 fn enroll(operator: SignedIn<Text>, edit tx: Tx, name: Str, enrollment: Enrollment) {
   machine = MachineName.parse(name)
   var services = enrollment.services.map(service => Service.parse(service).name).sorted()
   services.dedup()
-  id = row.required(tx.execute_one<Int>("""
-    insert into {access.machines(operator)} (name, services) values ({machine.text}, {services}::text[])
-    on conflict (name) do update set services = excluded.services
-    returning id
-    """))
-
-  registry.deregister_machine(edit tx, id, kept: services)
+  id = upsert(operator, edit tx, machine, services)
+  registry.deregister_machine(operator, edit tx, id, kept: services)
 }
 
 // Returns the machine's id, and makes other operators' changes to it wait. The machine's own writes
@@ -54,12 +58,16 @@ fn lock_machine(operator: SignedIn<Text>, edit tx: Tx, name: MachineName) -> Int
   )
 }
 
+fn delete(operator: SignedIn<Text>, edit tx: Tx, id: Int) {
+  tx.must_change("delete from {access.machines(operator)} where id = {id}")
+}
+
 // Revoking the key waits for the machine's writes, so no target of its can turn up afterward.
 fn remove(operator: SignedIn<Text>, edit tx: Tx, name: Str) {
   id = lock_machine(operator, edit tx, MachineName.parse(name))
   api_keys_sql.revoke_device_keys(edit tx, "{id}")
-  registry.deregister_machine(edit tx, id, kept: [])
-  tx.must_change("delete from {access.machines(operator)} where id = {id}")
+  registry.deregister_machine(operator, edit tx, id, kept: [])
+  delete(operator, edit tx, id)
 }
 
 data Confirmation is Json { password: account.Password }

@@ -17,8 +17,50 @@ import ./database
 import ./listing
 import ./lookup
 import ./machines
+import ./names { TargetKey }
 import ./operators
 import ./registry
+
+// ## Who writes a target
+// These cover every route, including any that's added later. Each starts again in each transaction.
+
+// The caller is an operator, or else the machine that the stored row names as its owner.
+spec fn may_change(key: TargetKey) -> Bool {
+  any access.lock_targets_as(_, _) returned (actor, _) {
+    any registry.find(_, _, found) returned some(stored) {
+      found == key and (actor is :operator or actor is :machine(id, _) and stored.machine_id == id)
+    }
+  }
+}
+
+claim before registry.update(_, _, key, _) inside db.change { may_change(key) }
+claim before registry.delete(_, _, key) inside db.change { may_change(key) }
+
+// A new target belongs to whoever adds it, and a machine only adds one to a service of its own.
+claim before registry.insert(_, _, key, _, owner) inside db.change {
+  any access.lock_targets_as(_, _) returned (actor, _) {
+    match actor {
+      :operator => owner is none
+      :machine(id, services) => owner == id and services.has(key.service)
+    }
+  }
+}
+
+claim before registry.delete_of_machine(_, _, _, _) inside db.change {
+  access.lock_targets_as returned (:operator, _)
+}
+
+// No other statement writes. The two for machines can't reach the targets (package.stet).
+claim never uses Db.write except [
+  registry.insert,
+  registry.update,
+  registry.delete,
+  registry.delete_of_machine,
+  machines.upsert,
+  machines.delete,
+]
+
+// ## Compressing once
 
 // Nothing is compressed except by a build of the listing.
 claim never uses gzip.compress except [listing.build]
@@ -31,7 +73,14 @@ claim before listing.Cache.keep(_, kept) inside semaphore.with_permit {
   any listing.build(_) returned built { identical(built, kept) }
 }
 
+// ## The server
+
 fn add_routes(edit router: http.Router<Text>) {
+  // A stranger can only read, or try to log in.
+  claim before http.Router.adds(_, route, _) {
+    not route.writes or route.entry is :credential | :staff or route.text == "POST /login"
+  }
+
   listing.add_routes(edit router)
   lookup.add_routes(edit router)
   machines.add_routes(edit router)

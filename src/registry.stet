@@ -7,7 +7,7 @@ import server/db { Tx }
 import server/http { SignedIn }
 import server/row
 import server/verbs { Verbs }
-import ./access
+import ./access { LockedTargets }
 import ./names { TargetKey }
 import ./quota { Usage }
 import ./rights { Actor }
@@ -35,13 +35,47 @@ fn has_key(key: TargetKey) -> sql.Fragment<access.Targets> {
   "service = {key.service} and host = {key.host} and port = {key.port}"
 }
 
-fn usage_beside(edit tx: Tx, targets: access.LockedTargets, key: TargetKey, actor: Actor) -> Usage {
+fn usage_beside(edit tx: Tx, targets: LockedTargets, key: TargetKey, actor: Actor) -> Usage {
   row.required(tx.one<Usage>("""
     select (select count(*) from {targets}) as in_zone,
       (select count(*) from {targets} where service = {key.service}) as in_service,
       (select count(*) from {targets} where machine_id = {actor.machine_id()}) as of_machine
     """))
 }
+
+// ## Statements
+// The claims in main.stet say who may reach each of these, and that nothing else here writes.
+
+fn find(edit tx: Tx, targets: LockedTargets, key: TargetKey) -> Stored? {
+  tx.one<Stored>("select * from {targets} where {has_key(key)}")
+}
+
+fn insert(edit tx: Tx, targets: LockedTargets, key: TargetKey, ranking: Ranking, owner: Int?) {
+  tx.execute("""
+    insert into {targets} (service, host, port, priority, weight, machine_id)
+    values ({key.service}, {key.host}, {key.port}, {ranking.priority}, {ranking.weight}, {owner})
+    """)
+}
+
+fn update(edit tx: Tx, targets: LockedTargets, key: TargetKey, ranking: Ranking) {
+  tx.must_change("""
+    update {targets} set priority = {ranking.priority}, weight = {ranking.weight}
+    where {has_key(key)}
+    """)
+}
+
+fn delete(edit tx: Tx, targets: LockedTargets, key: TargetKey) {
+  tx.must_change("delete from {targets} where {has_key(key)}")
+}
+
+fn delete_of_machine(edit tx: Tx, targets: LockedTargets, machine_id: Int, kept: [Text]) {
+  is_lost: sql.Fragment<access.Targets> = "machine_id = {machine_id} and service <> all({kept})"
+  if tx.one<Int>("select port from {targets} where {is_lost} limit 1") is not none {
+    tx.must_change("delete from {targets} where {is_lost}")
+  }
+}
+
+// ## Changes
 
 // Every write makes a new version for all resolvers to download, so a repeat writes nothing.
 fn register(
@@ -56,23 +90,14 @@ fn register(
   (actor, targets) = access.lock_targets_as(caller, edit tx)
   rights.check_service(actor, key.service)
 
-  match tx.one<Stored>("select * from {targets} where {has_key(key)}") {
+  match find(edit tx, targets, key) {
     none => {
       usage_beside(edit tx, targets, key, actor).check_room()
-      tx.execute("""
-        insert into {targets} (service, host, port, priority, weight, machine_id)
-        values ({key.service}, {key.host}, {key.port}, {ranking.priority}, {ranking.weight},
-          {actor.machine_id()})
-        """)
+      insert(edit tx, targets, key, ranking, actor.machine_id())
     }
     some(stored) => {
       rights.check_owner(actor, stored.machine_id)
-      if stored.ranking != ranking {
-        tx.must_change("""
-          update {targets} set priority = {ranking.priority}, weight = {ranking.weight}
-          where {has_key(key)}
-          """)
-      }
+      if stored.ranking != ranking { update(edit tx, targets, key, ranking) }
     }
   }
 
@@ -82,17 +107,15 @@ fn register(
 fn deregister(caller: SignedIn<Text>, edit tx: Tx, service: Str, host: Str, port: Int) -> Done {
   key = TargetKey.parse(service, host, port)
   (actor, targets) = access.lock_targets_as(caller, edit tx)
-  stored = error.found(tx.one<Stored>("select * from {targets} where {has_key(key)}"))
+  stored = error.found(find(edit tx, targets, key))
   rights.check_owner(actor, stored.machine_id)
-  tx.must_change("delete from {targets} where {has_key(key)}")
+  delete(edit tx, targets, key)
   done(edit tx)
 }
 
 // Deregisters all of a machine's targets, apart from those of the services in `kept`.
-pub fn deregister_machine(edit tx: Tx, machine_id: Int, kept: [Text]) {
-  targets = access.lock_targets(edit tx)
-  is_lost: sql.Fragment<access.Targets> = "machine_id = {machine_id} and service <> all({kept})"
-  if tx.one<Int>("select port from {targets} where {is_lost} limit 1") is not none {
-    tx.must_change("delete from {targets} where {is_lost}")
-  }
+pub fn deregister_machine(caller: SignedIn<Text>, edit tx: Tx, machine_id: Int, kept: [Text]) {
+  (actor, targets) = access.lock_targets_as(caller, edit tx)
+  if actor is not :operator { fail error.forbidden() }
+  delete_of_machine(edit tx, targets, machine_id, kept)
 }
