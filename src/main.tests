@@ -1,5 +1,6 @@
 // Tests of the whole server, with several callers at once.
 import json { Json }
+import sql
 import tasks
 import server/scenarios { Reply, TestClient, anonymous, checkpoint, kill, start }
 import ./scenes { listing, with_server }
@@ -79,5 +80,32 @@ test "targets and their version outlast a restart" {
     start([])
     expect listing().body == before.body and listing().header("etag") == before.header("etag")
     expect scenes.deregister(admin, "web", "a/80").int_at("version") == 2
+  })
+}
+
+// ## Failures
+
+test "whatever fails, a listing matches its version, and a deregistered target stays gone" {
+  set_time_limit(5m)
+  add_web: Sql =
+    "insert into target (service, host, port, priority, weight) values ('web', 'a', 80, 0, 1)"
+  with_server([add_web], () => {
+    admin = scenes.log_in("admin")
+    (removal, during) = simulate(() => {
+      tasks.all(() => scenes.deregister(admin, "web", "a/80"), () => listing())
+    })
+
+    // A failed build mustn't keep later polls out.
+    expect scenarios.becomes_true(1m, () => listing().end is :status(200))
+    after = listing()
+    for reply in [during, after] {
+      if reply.end is :status(200) {
+        expect [(1, 1), (2, 0)].has((reply.int_at("version"), reply.int_at("targets.size")))
+      }
+    }
+
+    is_gone = after.int_at("version") == 2
+    expect is_gone or removal.end is not :status(200)
+    expect (scenes.resolve("web") is none) == is_gone
   })
 }
