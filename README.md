@@ -48,23 +48,58 @@ A service is a DNS name, and a host is a DNS name or an IP address. Priorities a
 Send an `Idempotency-Key` with a change, so that a late retry of it can't undo a newer one.
 
 ## What's proved, and what's only tested
-The numbers are those of the rules in NOTES.md.
+The numbers are those of the rules in NOTES.md. A proof sees which statements are sent to Postgres,
+but not what they do, so each one stops at the SQL. They also trust Stet's server library.
 
+### Resolutions (1, 2 and 3)
 **Proved**
-- Given a service's targets, the choice returns one from the lowest-numbered tier, and returns nothing
-  only if there are none (1).
+- The choice is from the lowest-numbered tier of the targets that it's given.
 - One random draw decides, out of the tier's total weight plus its count of zero-weight targets. Each
-  target is chosen for exactly as many draws as its weight, or for one if that's zero (2).
-- The checks of rights refuse a machine exactly when it isn't enrolled for the service, or doesn't own
-  the target, and never refuse an operator (6).
+  target is chosen for exactly as many draws as its weight, or for one if that's zero.
+- Each resolution asks the database afresh, and chooses once among all the rows that come back. Its
+  reply is that choice. Once it has the rows, it only refuses if there are none.
+
+**Only tested:** that the query returns all of that service's targets and no others, and so none that
+has been deregistered. That's compared with a plain list, and tried on the largest service and on
+names that are nearly alike.
+
+### The listing (3, 4 and 5)
+**Proved**
+- A listing's version and targets come from one snapshot, and its body is their JSON.
+- A poll is sent a kept listing only if the database named its edition during that poll, or if its
+  build began after the poll arrived. Otherwise the poll builds one.
+- Nothing but a build uses gzip, and a build compresses at most once. A poll builds at most once, while
+  it holds a permit, and only if the cache had nothing for the edition that it last read. It then gives
+  the cache what it built.
 
 **Only tested**
-- Reading a service's targets from the database for that choice, and so that a deregistered target is
-  in no later resolution (3).
-- Each listing matches the registrations at its version (4). This is compared with a model while
-  changes race, also across two copies of the server.
-- Each copy of the server builds and compresses a listing at most once for a change (5).
-- Signing in, finding a target's owner, and that every change makes the checks of rights (6).
-- The spelling of names, the limits, and the largest zone that they allow.
+- That a snapshot's targets are those of its version, and that each write makes a new version. Tests
+  force a change to commit between the reads, even a `truncate` or a rewrite of the table. Others race
+  changes, also across two copies of the server, and inject crashes and lost connections.
+- That there's one permit and one cache, and so that each copy of the server builds at most once for a
+  change. A script also measures that polls use too little CPU to be compressing.
 
-The scripts in test/ need python3 and psql.
+### Rights (6)
+**Proved,** for every route, including any that's added later
+- A target is only changed or deleted by an operator, or by the machine that its row names as its
+  owner. The caller and the row are read in the transaction that writes, which has locked the zone.
+- A new target is stored with the machine that adds it as its owner, or with none if an operator does.
+  A machine only adds one to a service that it's enrolled for.
+- Only an operator clears a machine's targets, and whoever signs in with a key never counts as one.
+- The program has no other statement that writes a target.
+- Every route that writes needs a credential, apart from logging in.
+
+The checks of rights are also proved to refuse nothing else, and so never an operator.
+
+**Only tested**
+- That each statement reads or writes just the rows that it should, and that a valid request is
+  accepted. Generated requests from every kind of caller are compared with a plain list.
+- Signing in, finding a machine's services, and that a machine's key works on no other route.
+- That passwords, tokens and keys reach neither the log nor the database, and that a stranger or a
+  machine can't tell how other machines are enrolled.
+
+### The rest
+The spelling of names, the limits, and the largest zone that they allow are only tested. Postgres checks
+at each write that a target's key is unique, its numbers are in range and its machine exists.
+
+The scripts in test/ need Linux, python3 and psql.
