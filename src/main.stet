@@ -20,6 +20,7 @@ import ./machines
 import ./names { TargetKey }
 import ./operators
 import ./registry
+import ./zone
 
 // ## Who writes a target
 // These cover every route, including any that's added later. Each starts again in each transaction.
@@ -60,7 +61,10 @@ claim never uses Db.write except [
   machines.delete,
 ]
 
-// ## Compressing once
+// ## The listing
+
+// Its version and its targets are read in one of the database's snapshots.
+claim before zone.snapshot_in(_) inside db.snapshot { true }
 
 // Nothing is compressed except by a build of the listing.
 claim never uses gzip.compress except [listing.build]

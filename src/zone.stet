@@ -29,6 +29,12 @@ fn sees_its_own_targets(edit tx: Tx) -> Bool {
 
 // The statements all see the same moment, so the targets are exactly those of the edition.
 fn snapshot_in(edit tx: Tx) -> Snapshot? {
+  claim if succeeds and result is some(whole) {
+    edition_in returned whole.edition
+      and sees_its_own_targets returned true
+      and any Tx.all<Target>(_, _) returned rows { rows == whole.targets }
+  }
+
   edition = edition_in(edit tx)
   targets = tx.all<Target>("select * from {access.public_targets()} order by service, host, port")
 
@@ -37,6 +43,10 @@ fn snapshot_in(edit tx: Tx) -> Snapshot? {
 }
 
 pub fn snapshot() -> Snapshot {
+  claim if succeeds {
+    any snapshot_in(_) returned some(whole) { whole == result }
+  }
+
   loop {
     if db.snapshot(tx => snapshot_in(edit tx)) is some(whole) { return whole }
   }
