@@ -70,6 +70,19 @@ test "a late retry of a registration doesn't bring a deregistered target back" {
   })
 }
 
+test "a late retry with a machine's new key doesn't bring a deregistered target back" {
+  with_server(() => {
+    admin = scenes.log_in("admin")
+    box = scenes.add_machine(admin, "box", ["web"])
+    _ = scenes.register(box.with_header("idempotency-key", "k"), "web", "a/80")
+    expect scenes.deregister(box, "web", "a/80").int_at("version") == 2
+
+    retrying = scenes.add_machine(admin, "box", ["web"]).with_header("idempotency-key", "k")
+    expect scenes.register(retrying, "web", "a/80").int_at("version") == 1
+    expect resolve("web") is none
+  })
+}
+
 test "one target that's registered several times at once is one change" {
   with_server(() => {
     admin = scenes.log_in("admin")
