@@ -1,5 +1,5 @@
 // Runs generated requests on both the server and a plain list, and compares them after each one.
-// There are few names, so that requests often meet on the same target.
+// Then it retries them all. There are few names, so that requests often meet on the same target.
 import json { Json }
 import server/scenarios { Reply, TestClient, anonymous }
 import ./scenes { with_server }
@@ -18,6 +18,7 @@ type Step =
   | register(Caller, Place, priority: Small, weight: Small)
   | deregister(Caller, Place)
   | enroll(Machine, only: Service?)
+  | rekey(Machine)
   | replace(Machine)  // removes it, and enrolls another of the same name
 
 type Steps = List<Step> where it.size <= 24
@@ -74,6 +75,7 @@ fn Model.apply(edit self, step: Step) -> Int {
 
       204
     }
+    :rekey(_) => 201
     :replace(machine) => {
       @only[Int(machine)] = none
       @remove_where(entry => entry.owner == :machine(machine))
@@ -112,20 +114,23 @@ fn Clients.of(self, caller: Caller) -> TestClient {
   }
 }
 
+fn Step.caller(self) -> Caller {
+  if self is :register(caller, _, _, _) | :deregister(caller, _) { caller } else { :operator }
+}
+
 fn Place.target(self) -> Text { "{@host.name}/{80 + @port}" }
 
-fn Clients.send(edit self, step: Step) -> Reply {
+// Sends the step's request with the credentials that its caller has now.
+fn Clients.send(self, step: Step, idempotency_key: Str) -> Reply {
+  client = @of(step.caller()).with_header("idempotency-key", idempotency_key)
   match step {
-    :register(caller, place, priority, weight) =>
-      scenes.register(@of(caller), place.service.name, place.target(), priority, weight)
-    :deregister(caller, place) => scenes.deregister(@of(caller), place.service.name, place.target())
-    :enroll(machine, some(only)) => scenes.enroll(@admin, machine.name, [only.name])
-    :enroll(machine, none) => scenes.enroll(@admin, machine.name, ["web", "mail"])
-    :replace(machine) => {
-      reply = @admin.delete("/machines/{machine.name}")
-      @machines[Int(machine)] = add_machine(@admin, machine)
-      reply
-    }
+    :register(_, place, priority, weight) =>
+      scenes.register(client, place.service.name, place.target(), priority, weight)
+    :deregister(_, place) => scenes.deregister(client, place.service.name, place.target())
+    :enroll(machine, some(only)) => scenes.enroll(client, machine.name, [only.name])
+    :enroll(machine, none) => scenes.enroll(client, machine.name, ["web", "mail"])
+    :rekey(machine) => scenes.request_key(client, machine.name)
+    :replace(machine) => client.delete("/machines/{machine.name}")
   }
 }
 
@@ -148,17 +153,49 @@ fn compare(model: Model) {
   }
 }
 
+data Sent { step: Step, idempotency_key: Text, reply: Reply }
+
+// Whatever has happened since, a retry changes nothing. It gets the first answer, unless that had a
+// machine's key in it.
+fn retry(clients: Clients, first: Sent, model: Model) {
+  again = clients.send(first.step, first.idempotency_key)
+  if first.step is :rekey(_) {
+    expect again.text_at("code") == "already_done"
+  } else {
+    expect (again.status(), again.body) == (first.reply.status(), first.reply.body)
+  }
+
+  expect scenes.listing().int_at("version") == model.version
+}
+
 fn play(steps: [Step]) {
   with_server(() => {
     admin = scenes.log_in("admin")
     var clients = Clients { admin, machines: Machine.all.map(each => add_machine(admin, each)) }
-    var model = Model {}
-    for step in steps {
-      reply = clients.send(step)
+    var model = Model {}, history = List<Sent>()
+    for at, step in steps {
+      idempotency_key = "step-{at}"
+      reply = clients.send(step, idempotency_key)
       expect reply.status() == model.apply(step)
       if reply.status() == 200 { expect reply.int_at("version") == model.version }
+
+      match step {
+        :rekey(machine) => clients.machines[Int(machine)] = scenes.as_machine(machine.name, reply)
+        :replace(machine) => {
+          clients.machines[Int(machine)] = add_machine(admin, machine)
+
+          // The machine that sent those is gone.
+          history.retain(sent => sent.step.caller() != :machine(machine))
+        }
+        else => {}
+      }
+
       compare(model)
+      if reply.status() < 400 { history.push(Sent { step, idempotency_key, reply }) }
     }
+
+    for first in history { retry(clients, first, model) }
+    compare(model)
   })
 }
 
@@ -189,4 +226,21 @@ test "each caller changes just what it may, of each owner's targets, and leaves 
     :replace(:first),
   ])
   play(steps)
+}
+
+test "a retry undoes nothing, however many keys its machine has had since" {
+  box = Caller.machine(:first)
+  (stopped, running) =
+    (Place { service: :web, host: :a, port: 0 }, Place { service: :web, host: :b, port: 0 })
+  play([
+    :register(box, stopped, 0, 1),
+    :register(box, running, 0, 0),
+    :rekey(:first),
+    :deregister(box, stopped),
+    :deregister(box, running),
+    :rekey(:first),
+    :register(box, running, 1, 1),
+    :rekey(:first),
+    :rekey(:first),
+  ])
 }

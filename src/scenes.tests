@@ -90,10 +90,15 @@ pub fn request_key(operator: TestClient, machine: Str) -> Reply {
   operator.post("/machines/{machine}/key", body)
 }
 
+// `issued` is the reply to `request_key`.
+pub fn as_machine(name: Str, issued: Reply) -> TestClient {
+  as_user(name).with_header("authorization", "Bearer {issued.text_at("key")}")
+}
+
 // Returns a client that has a new key for the machine.
 pub fn add_machine(operator: TestClient, name: Str, services: List<Text>) -> TestClient {
   expect enroll(operator, name, services).status() == 204
-  as_user(name).with_header("authorization", "Bearer {request_key(operator, name).text_at("key")}")
+  as_machine(name, request_key(operator, name))
 }
 
 // ## Targets
