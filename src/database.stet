@@ -65,5 +65,14 @@ pub Migrations is db.Schema {
         create index target_by_machine on target (machine_id)
         """,
     ),
+    // `key_id` is the key that the machine's next one replaces. An older build leaves it null.
+    db.step(
+      "add_machine_key",
+      """
+        alter table machine add column key_id text references st_key on delete set null;
+        update machine set key_id = st_key.id from st_key
+        where st_key.holder = 'tenant:device:' || machine.id
+        """,
+    ).ignorable(),
   ]
 }

@@ -48,14 +48,20 @@ fn enroll(operator: SignedIn<Text>, edit tx: Tx, name: Str, enrollment: Enrollme
   registry.deregister_machine(operator, edit tx, id, kept: services)
 }
 
-// Returns the machine's id, and makes other operators' changes to it wait. The machine's own writes
-// can go on. They hold its key, so blocking them would deadlock with revoking that.
-fn lock_machine(operator: SignedIn<Text>, edit tx: Tx, name: MachineName) -> Int {
+data Locked is Row { id: Int, key_id: Text? }
+
+// Makes other operators' changes to the machine wait. The machine's own writes can go on. They hold
+// its key, so blocking them would deadlock with revoking that.
+fn lock_machine(operator: SignedIn<Text>, edit tx: Tx, name: MachineName) -> Locked {
   error.found(
-    tx.one<Int>(
-      "select id from {access.machines(operator)} where name = {name.text} for no key update"
+    tx.one<Locked>(
+      "select * from {access.machines(operator)} where name = {name.text} for no key update"
     )
   )
+}
+
+fn set_key(operator: SignedIn<Text>, edit tx: Tx, id: Int, key_id: Text) {
+  tx.must_change("update {access.machines(operator)} set key_id = {key_id} where id = {id}")
 }
 
 fn delete(operator: SignedIn<Text>, edit tx: Tx, id: Int) {
@@ -64,7 +70,7 @@ fn delete(operator: SignedIn<Text>, edit tx: Tx, id: Int) {
 
 // Revoking the key waits for the machine's writes, so no target of its can turn up afterward.
 fn remove(operator: SignedIn<Text>, edit tx: Tx, name: Str) {
-  id = lock_machine(operator, edit tx, MachineName.parse(name))
+  id = lock_machine(operator, edit tx, MachineName.parse(name)).id
   api_keys_sql.revoke_device_keys(edit tx, "{id}")
   registry.deregister_machine(operator, edit tx, id, kept: [])
   delete(operator, edit tx, id)
@@ -73,7 +79,7 @@ fn remove(operator: SignedIn<Text>, edit tx: Tx, name: Str) {
 data Confirmation is Json { password: account.Password }
 
 // A key outlasts the session that made it, so this asks for the operator's password. The machine's
-// last key stops working.
+// last key stops working, and the new one takes over its idempotency keys.
 fn replace_key(
   operator: SignedIn<Text>,
   request: Request,
@@ -83,19 +89,26 @@ fn replace_key(
   machine = MachineName.parse(name)
   members.confirm_caller(request, operator, given.password, accounts)
   idempotency_sql.write(request, operator, tx => {
-    device = "{lock_machine(operator, edit tx, machine)}"
-    api_keys_sql.revoke_device_keys(edit tx, device)
+    locked = lock_machine(operator, edit tx, machine)
+    device = "{locked.id}"
+
+    // It may still have a key, if an older build issued that.
+    if locked.key_id is none { api_keys_sql.revoke_device_keys(edit tx, device) }
 
     token = auth.new_prefixed_token("key_")
     options = api_keys_sql.Options { sessions: accounts.sessions() }
-    _ = api_keys_sql.add(
+    key = api_keys_sql.add(
       edit tx,
       operator,
       "machine",
       token,
       options,
       api_keys_sql.device_key_rights(device),
+      max_keys: 1,
+      replaces: locked.key_id.map(id => auth.Replaces { id }),
     )
+
+    set_key(operator, edit tx, locked.id, key.id)
     http.json_with_token(201, "key", token)
   })
 }

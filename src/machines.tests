@@ -1,10 +1,15 @@
 import tasks
-import server/scenarios { anonymous }
+import server/scenarios { Reply, anonymous, kill, start }
 import ./scenes { request_key, with_server }
 
 with scenarios
 
 fn count_keys() -> Int { scenes.count_rows("select id from st_key") }
+
+// Returns the status of a registration that's made with the key in `issued`.
+fn try_key(issued: Reply) -> Int {
+  scenes.register(scenes.as_machine("box", issued), "web", "box/80").status()
+}
 
 test "an operator enrolls, changes and removes a machine" {
   with_server(() => {
@@ -38,8 +43,48 @@ test "a machine has one key, even if several are asked for at once" {
   with_server(() => {
     operators = [scenes.add_operator("ann"), scenes.add_operator("bo")]
     _ = scenes.enroll(operators[0], "box", ["web"])
-    expect tasks.map(operators, operator => request_key(operator, "box").status()) == [201, 201]
-    expect count_keys() == 1
+    issued = tasks.map(operators, operator => request_key(operator, "box"))
+    expect issued.map(reply => reply.status()) == [201, 201]
+    expect issued.map(reply => try_key(reply)).sorted() == [200, 401]
+  })
+}
+
+test "a machine's old keys don't pile up, and go when it does" {
+  with_server(() => {
+    admin = scenes.log_in("admin")
+    _ = scenes.enroll(admin, "box", ["web"])
+    issued = List.filled_by(5, _ => request_key(admin, "box"))
+    expect issued.map(reply => try_key(reply)) == [401, 401, 401, 401, 200]
+    expect count_keys() == 2  // The library keeps the last one that was replaced.
+    expect admin.delete("/machines/box").status() == 204 and count_keys() == 0
+  })
+}
+
+test "a key from before machines recorded theirs hands on its idempotency keys" {
+  with_server(() => {
+    admin = scenes.log_in("admin")
+    box = scenes.add_machine(admin, "box", ["web"])
+    _ = scenes.register(box.with_header("idempotency-key", "k"), "web", "box/80")
+    _ = scenes.deregister(box, "web", "box/80")
+
+    kill()
+    scenes.by_hand("alter table machine drop column key_id")
+    scenes.by_hand("delete from st_step where name = 'add_machine_key'")
+    start([])
+
+    retrying = scenes.add_machine(admin, "box", ["web"]).with_header("idempotency-key", "k")
+    expect scenes.register(retrying, "web", "box/80").int_at("version") == 1
+    expect scenes.register(box, "web", "box/80").status() == 401
+  })
+}
+
+test "a new key ends one that an older build issued" {
+  with_server(() => {
+    admin = scenes.log_in("admin")
+    _ = scenes.enroll(admin, "box", ["web"])
+    first = request_key(admin, "box")
+    scenes.by_hand("update machine set key_id = null")
+    expect try_key(request_key(admin, "box")) == 200 and try_key(first) == 401
   })
 }
 

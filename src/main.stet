@@ -51,13 +51,14 @@ claim before registry.delete_of_machine(_, _, _, _) inside db.change {
   access.lock_targets_as returned (:operator, _)
 }
 
-// No other statement writes. The two for machines can't reach the targets (package.stet).
+// No other statement writes. Those for machines can't reach the targets (package.stet).
 claim never uses Db.write except [
   registry.insert,
   registry.update,
   registry.delete,
   registry.delete_of_machine,
   machines.upsert,
+  machines.set_key,
   machines.delete,
 ]
 

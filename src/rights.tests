@@ -1,5 +1,5 @@
 import tasks
-import server/scenarios { as_user }
+import server/scenarios { as_user, wait }
 import ./scenes { add_machine, deregister, listing, register, resolve, with_server }
 
 with scenarios
@@ -96,5 +96,30 @@ test "registrations that race with a machine losing its right leave no target be
       expect statuses.all(each => each.all(status => status == 200 or status == refusal))
       expect listing().int_at("targets.size") == 0
     }
+  })
+}
+
+test "nothing that's sent with a machine's old key is saved once its new one is issued" {
+  with_server(() => {
+    admin = scenes.log_in("admin")
+    box = add_machine(admin, "box", ["web"])
+
+    // The registrations sign in, and then wait for the targets while the key is replaced.
+    (_, statuses, saved_by_then) = tasks.all(
+      () => scenes.hold_up("target", () => wait(2s)),
+      () => tasks.map_index(4, n => {
+        wait(500ms * (n + 1))
+        register(box, "web", "box/{80 + n}").status()
+      }),
+      () => {
+        wait(750ms)
+        expect scenes.request_key(admin, "box").status() == 201
+        scenes.count_rows("select port from target")
+      },
+    )
+
+    expect statuses[0] == 200 and statuses.all(status => status == 200 or status == 401)
+    expect listing().int_at("version") == saved_by_then
+    expect statuses.count(status => status == 200) == saved_by_then
   })
 }
