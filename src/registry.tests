@@ -83,6 +83,17 @@ test "a late retry with a machine's new key doesn't bring a deregistered target 
   })
 }
 
+test "a late retry of a deregistration that found nothing leaves a newer target alone" {
+  with_server(() => {
+    box = scenes.add_machine(scenes.log_in("admin"), "box", ["web"])
+    retrying = box.with_header("idempotency-key", "k")
+    expect scenes.deregister(retrying, "web", "a/80").status() == 404
+    expect scenes.register(box, "web", "a/80").int_at("version") == 1
+    expect scenes.deregister(retrying, "web", "a/80").status() == 404
+    expect resolve("web") == "a"
+  })
+}
+
 test "one target that's registered several times at once is one change" {
   with_server(() => {
     admin = scenes.log_in("admin")
