@@ -191,7 +191,7 @@ fn play(steps: [Step]) {
       }
 
       compare(model)
-      if reply.status() < 400 { history.push(Sent { step, idempotency_key, reply }) }
+      history.push(Sent { step, idempotency_key, reply })
     }
 
     for first in history { retry(clients, first, model) }
@@ -242,5 +242,20 @@ test "a retry undoes nothing, however many keys its machine has had since" {
     :register(box, running, 1, 1),
     :rekey(:first),
     :rekey(:first),
+  ])
+}
+
+test "a retry of a refused change is still refused once it would be allowed" {
+  (box, place) = (Caller.machine(:first), Place { service: :web, host: :a, port: 0 })
+  play([
+    :deregister(box, place),
+    :register(:operator, place, 0, 1),
+    :register(box, place, 0, 0),
+    :deregister(box, place),
+    :deregister(:operator, place),
+    :enroll(:first, :mail),
+    :register(box, place, 1, 0),
+    :enroll(:first, none),
+    :register(box, place, 1, 1),
   ])
 }
