@@ -6,7 +6,7 @@ import server/account
 import server/api_keys_sql
 import server/auth
 import server/db { Page, Tx }
-import server/http { Request, Response, SignedIn }
+import server/http { Attempt, Request, Response, SignedIn }
 import server/idempotency_sql
 import server/members
 import server/owned
@@ -15,6 +15,7 @@ import server/verbs { Verbs }
 import ./access { accounts }
 import ./names { MachineName, Service }
 import ./registry
+import ./retries
 
 pub fn add_routes(edit router: http.Router<Text>) {
   router.read("GET /machines", list_machines)
@@ -69,11 +70,14 @@ fn delete(operator: SignedIn<Text>, edit tx: Tx, id: Int) {
 }
 
 // Revoking the key waits for the machine's writes, so no target of its can turn up afterward.
-fn remove(operator: SignedIn<Text>, edit tx: Tx, name: Str) {
-  id = lock_machine(operator, edit tx, MachineName.parse(name)).id
-  api_keys_sql.revoke_device_keys(edit tx, "{id}")
-  registry.deregister_machine(operator, edit tx, id, kept: [])
-  delete(operator, edit tx, id)
+fn remove(operator: SignedIn<Text>, edit tx: Tx, name: Str) -> Attempt<()> {
+  machine = MachineName.parse(name)
+  retries.attempt(edit tx, same => {
+    id = lock_machine(operator, edit same, machine).id
+    api_keys_sql.revoke_device_keys(edit same, "{id}")
+    registry.deregister_machine(operator, edit same, id, kept: [])
+    delete(operator, edit same, id)
+  })
 }
 
 data Confirmation is Json { password: account.Password }

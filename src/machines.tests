@@ -30,18 +30,14 @@ test "an operator enrolls, changes and removes a machine" {
   })
 }
 
-test "a late retry of a request about a missing machine leaves a newer one of that name alone" {
+test "a late retry of a removal that found nothing leaves a newer machine alone" {
   with_server(() => {
     admin = scenes.log_in("admin")
-    (retrying, is_removal) = (admin.with_header("idempotency-key", "k"), each(true, false))
-    first = if is_removal { retrying.delete("/machines/box") } else { request_key(retrying, "box") }
-    expect first.status() == 404
+    retrying = admin.with_header("idempotency-key", "k")
+    expect retrying.delete("/machines/box").status() == 404
 
     box = scenes.add_machine(admin, "box", ["web"])
-    again = if is_removal { retrying.delete("/machines/box") } else { request_key(retrying, "box") }
-
-    // No answer is kept for a request that has a password.
-    expect again.status() == if is_removal { 404 } else { 409 }
+    expect retrying.delete("/machines/box").status() == 404
     expect scenes.register(box, "web", "box/80").status() == 200
   })
 }

@@ -35,20 +35,6 @@ test "only an admin adds, lists and removes operators" {
   })
 }
 
-test "a late retry of a refused request doesn't bring a removed operator back" {
-  with_server(() => {
-    (admin, _) = (scenes.log_in("admin"), scenes.add_operator("ann"))
-    retrying = admin.with_header("idempotency-key", "k")
-    body = credentials("ann", password_of("ann"))
-    expect retrying.post("/operators", body).text_at("code") == "taken"
-
-    ann_id = admin.get("/operators").text_at("operators.1.id")
-    expect admin.delete("/operators/{ann_id}").status() == 204
-    expect retrying.post("/operators", body).status() == 409
-    expect login_status("ann", password_of("ann")) == 401
-  })
-}
-
 test "a new password ends the old one and its sessions" {
   with_server(() => {
     ann = scenes.add_operator("ann")

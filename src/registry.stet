@@ -4,12 +4,13 @@ import error
 import json { Json }
 import sql { Row }
 import server/db { Tx }
-import server/http { SignedIn }
+import server/http { Attempt, SignedIn }
 import server/row
 import server/verbs { Verbs }
 import ./access { LockedTargets }
 import ./names { TargetKey }
 import ./quota { Usage }
+import ./retries
 import ./rights { Actor }
 import ./target { Priority, Weight }
 import ./zone
@@ -77,7 +78,6 @@ fn delete_of_machine(edit tx: Tx, targets: LockedTargets, machine_id: Int, kept:
 
 // ## Changes
 
-// Every write makes a new version for all resolvers to download, so a repeat writes nothing.
 fn register(
   caller: SignedIn<Text>,
   edit tx: Tx,
@@ -85,8 +85,13 @@ fn register(
   host: Str,
   port: Int,
   ranking: Ranking,
-) -> Done {
+) -> Attempt<Done> {
   key = TargetKey.parse(service, host, port)
+  retries.attempt(edit tx, same => put(caller, edit same, key, ranking))
+}
+
+// Every write makes a new version for all resolvers to download, so a repeat writes nothing.
+fn put(caller: SignedIn<Text>, edit tx: Tx, key: TargetKey, ranking: Ranking) -> Done {
   (actor, targets) = access.lock_targets_as(caller, edit tx)
   rights.check_service(actor, key.service)
 
@@ -104,8 +109,18 @@ fn register(
   done(edit tx)
 }
 
-fn deregister(caller: SignedIn<Text>, edit tx: Tx, service: Str, host: Str, port: Int) -> Done {
+fn deregister(
+  caller: SignedIn<Text>,
+  edit tx: Tx,
+  service: Str,
+  host: Str,
+  port: Int,
+) -> Attempt<Done> {
   key = TargetKey.parse(service, host, port)
+  retries.attempt(edit tx, same => remove(caller, edit same, key))
+}
+
+fn remove(caller: SignedIn<Text>, edit tx: Tx, key: TargetKey) -> Done {
   (actor, targets) = access.lock_targets_as(caller, edit tx)
   stored = error.found(find(edit tx, targets, key))
   rights.check_owner(actor, stored.machine_id)

@@ -94,6 +94,17 @@ test "a late retry of a deregistration that found nothing leaves a newer target 
   })
 }
 
+test "a change that the database failed is done when it's retried" {
+  with_server(() => {
+    retrying = scenes.log_in("admin").with_header("idempotency-key", "k")
+    scenarios.allow_wrong_statements()
+    scenes.by_hand("alter table target rename to away")
+    expect scenes.register(retrying, "web", "a/80").status() == 500
+    scenes.by_hand("alter table away rename to target")
+    expect scenes.register(retrying, "web", "a/80").int_at("version") == 1
+  })
+}
+
 test "one target that's registered several times at once is one change" {
   with_server(() => {
     admin = scenes.log_in("admin")
