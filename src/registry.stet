@@ -86,12 +86,25 @@ fn register(
   port: Int,
   ranking: Ranking,
 ) -> Attempt<Done> {
+  claim if succeeds and result is :passed(_) {
+    any put(_, _, key, given) returned _ {
+      TargetKey.parse(service, host, port) returned key and given == ranking
+    }
+  }
+
   key = TargetKey.parse(service, host, port)
   retries.attempt(edit tx, same => put(caller, edit same, key, ranking))
 }
 
 // Every write makes a new version for all resolvers to download, so a repeat writes nothing.
 fn put(caller: SignedIn<Text>, edit tx: Tx, key: TargetKey, ranking: Ranking) -> Done {
+  // It's only confirmed if that ranking was written for the target, or was there already.
+  claim if succeeds {
+    insert(_, _, key, ranking, _) returned _
+      or update(_, _, key, ranking) returned _
+      or any find(_, _, found) returned some(stored) { found == key and stored.ranking == ranking }
+  }
+
   (actor, targets) = access.lock_targets_as(caller, edit tx)
   rights.check_service(actor, key.service)
 
@@ -116,11 +129,18 @@ fn deregister(
   host: Str,
   port: Int,
 ) -> Attempt<Done> {
+  claim if succeeds and result is :passed(_) {
+    any remove(_, _, key) returned _ { TargetKey.parse(service, host, port) returned key }
+  }
+
   key = TargetKey.parse(service, host, port)
   retries.attempt(edit tx, same => remove(caller, edit same, key))
 }
 
 fn remove(caller: SignedIn<Text>, edit tx: Tx, key: TargetKey) -> Done {
+  // It's only confirmed if that target was deleted.
+  claim if succeeds { delete(_, _, key) returned _ }
+
   (actor, targets) = access.lock_targets_as(caller, edit tx)
   stored = error.found(find(edit tx, targets, key))
   rights.check_owner(actor, stored.machine_id)
