@@ -27,6 +27,10 @@ the names that it answers to. In another shell:
     api /zone --compressed
     api /services/web/targets/10.0.0.5/443 -X DELETE --oauth2-bearer $key
 
+Downloads of the listing may add up to a quarter of the memory limit, and more than that get 503. So
+allow four times its size for each resolver that downloads it at once. At 100,000 targets it's 2 to 4 MB
+in gzip.
+
 ## Routes
 | Who | Route | What it does |
 |---|---|---|
@@ -45,7 +49,10 @@ the names that it answers to. In another shell:
 
 A service is a DNS name, and a host is a DNS name or an IP address. Priorities and weights are 0 to
 65,535. A machine may have 1,000 targets, a service 10,000 and the zone 100,000, and one more gets 409.
-Send an `Idempotency-Key` with a change, so that a late retry of it can't undo a newer one.
+
+Send an `Idempotency-Key` with a `PUT` or a `DELETE`, so that a late retry of it can't undo a newer one.
+For a day, a retry gets the first answer. That includes a 403, a 404 or a 409, so use a new key to try
+again after one of those.
 
 ## What's proved, and what's only tested
 The numbers are those of the rules in NOTES.md. A proof sees which statements are sent to Postgres,
@@ -97,6 +104,15 @@ The checks of rights are also proved to refuse nothing else, and so never an ope
 - Signing in, finding a machine's services, and that a machine's key works on no other route.
 - That passwords, tokens and keys reach neither the log nor the database, and that a stranger or a
   machine can't tell how other machines are enrolled.
+
+### Changes and retries (3 and 7)
+**Proved**
+- A deregistration is only accepted once a delete has been sent for the target that it names.
+- A registration is only accepted once its priority and weight have been sent for the target that it
+  names, or were found there already.
+
+**Only tested:** that a retry gets the first answer and changes nothing, even if that was a refusal or
+the machine has a new key. Each generated run ends by retrying its requests.
 
 ### The rest
 The spelling of names, the limits, and the largest zone that they allow are only tested. Postgres checks
