@@ -40,6 +40,21 @@ pub fn hold_up(table: Sql, change: Sql? = none, meanwhile: fn()) {
   }
 }
 
+// Leaves a transaction open with `change` in it until `meanwhile` returns, and then rolls it back.
+pub fn leave_open(change: Sql, meanwhile: fn()) {
+  with Keys, KeyChecks = database_keys() {
+    var psql = test_db.of_scene()
+    psql.idle_transaction_timeout = none
+    with db.Pool = db.new_pool(), db.Db = psql {
+      db.transaction_no_retry(tx => {
+        _ = tx.execute_and_count(db.unchecked(change))
+        meanwhile()
+        tx.rollback()
+      })
+    }
+  }
+}
+
 // Like `by_hand`, but the change commits while `reader` is waiting to read `table`.
 pub fn interrupt<R: Copy + Owned>(table: Sql, change: Sql, reader: concurrent fn() -> R) -> R {
   waiters: Sql = """

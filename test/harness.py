@@ -14,6 +14,15 @@ def run_sql(statement):
     return subprocess.check_output(PSQL + ["-c", statement], text=True).strip()
 
 
+@contextlib.contextmanager
+def left_open(change):
+    """Keeps a transaction with `change` in it open in psql, and then rolls it back."""
+    with subprocess.Popen(PSQL, stdin=subprocess.PIPE, stdout=subprocess.PIPE, text=True) as psql:
+        print(f"begin; {change}; select 'open';", file=psql.stdin, flush=True)
+        assert psql.stdout.readline() == "open\n"
+        yield
+
+
 def wait_until(is_done, what):
     deadline = time.monotonic() + 60
     while not is_done():
