@@ -15,9 +15,10 @@ pub fn password_of(name: Str) -> Text { "the password of {name}" }
 // The test database accepts any client, so its password is empty.
 pub fn database_keys() -> FakeKeys { FakeKeys.with_keys([("DATABASE_URL", "".bytes)]) }
 
-pub fn with_server(inserts: [Sql] = [], scene: fn()) {
+pub fn with_server(inserts: [Sql] = [], connections: Int = 16, scene: fn()) {
   with Keys, KeyChecks = database_keys() {
-    settings = ["ADMIN_NAME=admin", "ADMIN_PASSWORD=the password of admin"]
+    pool = "SQL_POOL={connections}"
+    settings: [Str] = ["ADMIN_NAME=admin", "ADMIN_PASSWORD=the password of admin", pool]
     test_db.run(main.main, database.Migrations.steps, settings: settings, inserts: inserts, scene)
   }
 }
@@ -40,14 +41,14 @@ pub fn hold_up(table: Sql, change: Sql? = none, meanwhile: fn()) {
   }
 }
 
-// Leaves a transaction open with `change` in it until `meanwhile` returns, and then rolls it back.
-pub fn leave_open(change: Sql, meanwhile: fn()) {
+// Leaves a transaction open with `statements` in it until `meanwhile` returns, and then rolls back.
+pub fn leave_open(statements: [Sql], meanwhile: fn()) {
   with Keys, KeyChecks = database_keys() {
     var psql = test_db.of_scene()
     psql.idle_transaction_timeout = none
     with db.Pool = db.new_pool(), db.Db = psql {
       db.transaction_no_retry(tx => {
-        _ = tx.execute_and_count(db.unchecked(change))
+        for statement in statements { _ = tx.execute_and_count(db.unchecked(statement)) }
         meanwhile()
         tx.rollback()
       })
