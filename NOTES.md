@@ -19,8 +19,7 @@
 - **Are rows written by hand supported?** Their spelling isn't checked. A host such as `DB1.Internal` is
   resolved, but deregistering it gets 404. The alternative is a constraint that refuses such a row.
 - **How large a zone and crowd must it serve?** Nothing limits a caller's rate. With 90,000 targets on
-  four cores, about 100 new ones are registered a second, and a build of the listing queues behind
-  them, or for up to 30 s if they're stuck behind an open transaction in psql. A service of 10,000
+  four cores, about 100 new ones are registered a second. A service of 10,000
   resolves about 200 times a second, and a flood of those delays every other service.
 
 ## Rules that must always hold
@@ -31,6 +30,7 @@
 5. The listing is compressed once for a change, however many resolvers ask for it.
 6. A machine changes only its own targets, and a stranger changes nothing.
 7. For a day after a `PUT` or a `DELETE` is answered, a retry under its `Idempotency-Key` changes nothing.
+8. A poll of the listing never waits for someone's unfinished change.
 
 ## Other rules
 - A tier's draws start at zero and stop just short of its total weight plus its count of zero-weight

@@ -27,6 +27,11 @@ the names that it answers to. In another shell:
     api /zone --compressed
     api /services/web/targets/10.0.0.5/443 -X DELETE --oauth2-bearer $key
 
+Each copy opens up to `SQL_POOL` connections to Postgres (16 unless you set it), and 4 more that are
+kept for polls of the listing. Postgres's `max_connections` has to allow for all of them. A poll is
+answered from what's committed, however many changes are unfinished or waiting. Only a lock that shuts
+out all readers, as a `truncate` does, can delay it.
+
 Downloads of the listing may add up to a quarter of the memory limit, and more than that get 503. So
 allow four times its size for each resolver that downloads it at once. At 100,000 targets it's 2 to 4 MB
 in gzip.
@@ -70,7 +75,7 @@ but not what they do, so each one stops at the SQL. They also trust Stet's serve
 has been deregistered. That's compared with a plain list, and tried on the largest service and on
 names that are nearly alike.
 
-### The listing (3, 4 and 5)
+### The listing (3, 4, 5 and 8)
 **Proved**
 - A listing's version and targets come from one snapshot, and its body is their JSON.
 - A poll is sent a kept listing only if the database named its edition during that poll, or if its
@@ -78,6 +83,7 @@ names that are nearly alike.
 - Nothing but a build uses gzip, and a build compresses at most once. A poll builds at most once, while
   it holds a permit, and only if the cache had nothing for the edition that it last read. It then gives
   the cache what it built.
+- A poll only reaches the database through the reader in src/polls.stet.
 
 **Only tested**
 - That a snapshot's targets are those of its version, and that each write makes a new version. Tests
@@ -85,6 +91,8 @@ names that are nearly alike.
   changes, also across two copies of the server, and inject crashes and lost connections.
 - That there's one permit and one cache, and so that each copy of the server builds at most once for a
   change. A script also measures that polls use too little CPU to be compressing.
+- That the reader's connections are its own, and so that a poll doesn't wait for changes. Generated
+  runs poll while every kind of change waits behind an open transaction, and a script has 200 wait.
 
 ### Rights (6)
 **Proved,** for every route, including any that's added later

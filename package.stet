@@ -12,3 +12,6 @@ limits src/main.stet
   // Every write to a target goes through the registry's checks, and every key through an operator.
   only src/registry may use src/access.lock_targets_as
   only src/machines may use server/api_keys_sql.add
+
+  // Nothing but a poll can take the connections that are kept for polls.
+  only src/main, src/listing may use src/polls.stet

@@ -5,8 +5,10 @@ import json { Json }
 import semaphore
 import tasks
 import server/compression { Precompressed }
+import server/db { Db }
 import server/http { Anyone, Request, Response }
 import server/verbs { Verbs }
+import ./polls
 import ./target { Target }
 import ./zone { Edition }
 
@@ -20,6 +22,9 @@ pub fn add_routes(edit router: http.Router<Text>) {
 }
 
 fn serve_listing(_: Anyone, request: Request) -> Response {
+  // A poll only reaches the database over the connections that are kept for polls.
+  claim never uses Db except [polls.Reader.edition, polls.Reader.snapshot]
+
   claim if succeeds {
     any current_listing(_) returned listing {
       any Precompressed.response_for(kept, _) returned reply {
@@ -54,7 +59,7 @@ fn render(snapshot: zone.Snapshot) -> Response {
 fn build(request: Request) -> Frozen<Listing> {
   // Its edition and its reply both come from one snapshot, which it takes itself.
   claim if succeeds {
-    any zone.snapshot() returned snapshot {
+    any polls.snapshot() returned snapshot {
       result.edition == snapshot.edition
         and identical(result.reply, Precompressed(render(snapshot)))
     }
@@ -64,10 +69,10 @@ fn build(request: Request) -> Frozen<Listing> {
 
   // `begun_at` is never from after the rows were read.
   claim if succeeds { now returned result.begun_at }
-  claim after zone.snapshot() returned _ { now never called }
+  claim after polls.snapshot() returned _ { now never called }
 
   begun_at = now()
-  snapshot = zone.snapshot()
+  snapshot = polls.snapshot()
   listing = request.compute(() => {
     Frozen.of(Listing {
       edition: snapshot.edition,
@@ -112,14 +117,14 @@ fn current_listing(request: Request) -> Frozen<Listing> {
   claim if succeeds {
     (any build(_) returned built { identical(built, result) })
       or any Listings.fresh(edition, time) returned some(kept) {
-        identical(kept, result) and zone.edition returned edition and now returned time
+        identical(kept, result) and polls.edition returned edition and now returned time
       }
   }
 
   // It builds at most once, only when the cache has nothing for it, and keeps what it builds.
   claim build.calls.size <= 1
   claim before build(_) {
-    last Listings.fresh(edition, _) returned none and last zone.edition returned edition
+    last Listings.fresh(edition, _) returned none and last polls.edition returned edition
   }
 
   claim after build(_) returned built {
@@ -127,13 +132,13 @@ fn current_listing(request: Request) -> Frozen<Listing> {
   }
 
   arrived_at = now()
-  edition = zone.edition()
+  edition = polls.edition()
   if Listings.fresh(edition, arrived_at) is some(listing) { return listing }
 
   semaphore.with_permit(BuildTurn, () => {
     // A build that this poll waited for may have read its edition, or else a later one.
     if Listings.fresh(edition, arrived_at) is some(listing) { return listing }
-    if Listings.fresh(zone.edition(), arrived_at) is some(listing) { return listing }
+    if Listings.fresh(polls.edition(), arrived_at) is some(listing) { return listing }
 
     // Others are waiting for this build, so it goes on even if its own resolver hangs up.
     tasks.uncanceled(time_limit, () => {

@@ -153,6 +153,10 @@ test "a poll that follows a change doesn't share a build that began before it" {
 // The database is slow, so that the zone changes again during each build.
 test "polls that waited for a build share the next one, even if the zone keeps changing" {
   with_server([add_web], () => {
+    // This connects, so that the first poll below has begun its build before the second arrives.
+    _ = poll("identity")
+    advance_edition()
+
     since = checkpoint()
     set_peer("sql", :slow(50ms))
     (_, _, versions) = tasks.all(

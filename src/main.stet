@@ -3,6 +3,7 @@
 
 import cores
 import gzip
+import net
 import semaphore
 import settings
 import system
@@ -19,6 +20,7 @@ import ./lookup
 import ./machines
 import ./names { TargetKey }
 import ./operators
+import ./polls
 import ./registry
 import ./zone
 
@@ -94,16 +96,7 @@ fn add_routes(edit router: http.Router<Text>) {
   router.health("/healthz", () => true)
 }
 
-// HOSTS lists the names that the server answers to, and DATABASE_URL names the database.
-fn main() {
-  system.private_file_modes()  // so that this machine's other users can't read what it saves
-  host = settings.host("HOST") else "127.0.0.1"
-  port = settings.port("PORT") else 8080
-  http_config = http.Config { max_body: 65_536, staff_role: access.admin_role }
-
-  // Check the settings first, since a migration can't be undone.
-  http_config.validate(host)
-
+fn serve(host: Host, port: net.Port, http_config: http.Config) {
   // Every change to a target writes the zone's row, so they queue for its lock instead of
   // conflicting.
   var opened = db.open_from_settings(db.all_read_committed())
@@ -119,5 +112,22 @@ fn main() {
         http.serve(host, port, http_config, access.sign_in, http.json_errors, add_routes)
       }
     })
+  }
+}
+
+// HOSTS lists the names that the server answers to, and DATABASE_URL names the database.
+fn main() {
+  system.private_file_modes()  // so that this machine's other users can't read what it saves
+  host = settings.host("HOST") else "127.0.0.1"
+  port = settings.port("PORT") else 8080
+  http_config = http.Config { max_body: 65_536, staff_role: access.admin_role }
+
+  // Check the settings first, since a migration can't be undone.
+  http_config.validate(host)
+
+  // A provider uses the ports from outside its own `with`, so polls get the first of these pools,
+  // and everything else gets the second. Two databases in one pool would share its limit.
+  with db.Pool = db.new_pool(), Db = polls.open_database(), polls.Committed = polls.Reader {} {
+    with db.Pool = db.new_pool() { serve(host, port, http_config) }
   }
 }
