@@ -83,9 +83,10 @@ class Server:
 
 
 @contextlib.contextmanager
-def running(port_offset=0):
+def running(port_offset=0, **extra):
     server = Server(int(os.environ["PORT"]) + port_offset)
     settings = dict(os.environ, PORT=str(server.port), ADMIN_NAME="admin", ADMIN_PASSWORD=PASSWORD)
+    settings.update(extra)
     with open(server.log_path, "w") as log:
         process = subprocess.Popen([os.environ["PROGRAM"]], env=settings, stdout=log, stderr=log)
     server.pid = process.pid
