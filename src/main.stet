@@ -13,6 +13,7 @@ import server/http
 import server/members
 import server/session
 import server/session_sql
+import server/slots
 import ./access
 import ./database
 import ./listing
@@ -79,6 +80,12 @@ claim before listing.build(_) inside semaphore.with_permit { listing.Cache.fresh
 claim before listing.Cache.keep(_, kept) inside semaphore.with_permit {
   any listing.build(_) returned built { identical(built, kept) }
 }
+
+// A request with a password takes the same kind of slot as a poll, so each of them is counted.
+claim before members.log_in_by_name(_, _) inside slots.try_run { true }
+claim before members.new_password(_, _, _, _, _, _) inside slots.try_run { true }
+claim before members.confirm_caller(_, _, _, _) inside slots.try_run { true }
+claim before members.hash_password(_, _) inside slots.try_run { true }
 
 // ## The server
 
