@@ -32,6 +32,9 @@ kept for polls of the listing. Postgres's `max_connections` has to allow for all
 answered from what's committed, however many changes are unfinished or waiting. Only a lock that shuts
 out all readers, as a `truncate` does, can delay it.
 
+A change gets 503 if it waits for more than 30 seconds (60 with a password), or if too many are waiting.
+There's room for about five for each MiB of the memory limit, and two of those may have a password.
+
 Downloads of the listing may add up to a quarter of the memory limit, and more than that get 503. So
 allow four times its size for each resolver that downloads it at once. At 100,000 targets it's 2 to 4 MB
 in gzip.
@@ -84,6 +87,7 @@ names that are nearly alike.
   it holds a permit, and only if the cache had nothing for the edition that it last read. It then gives
   the cache what it built.
 - A poll only reaches the database through the reader in src/polls.stet.
+- A password is only checked or hashed by a request that's counted against a limit.
 
 **Only tested**
 - That a snapshot's targets are those of its version, and that each write makes a new version. Tests
@@ -93,6 +97,7 @@ names that are nearly alike.
   change. A script also measures that polls use too little CPU to be compressing.
 - That the reader's connections are its own, and so that a poll doesn't wait for changes. Generated
   runs poll while every kind of change waits behind an open transaction, and a script has 200 wait.
+  Another checks that the limit leaves polls room when hundreds of logins wait.
 
 ### Rights (6)
 **Proved,** for every route, including any that's added later

@@ -14,6 +14,7 @@ import server/row
 import server/verbs { Verbs }
 import ./access { accounts }
 import ./names { MachineName, Service }
+import ./passwords
 import ./registry
 import ./retries
 
@@ -91,28 +92,30 @@ fn replace_key(
   given: Confirmation,
 ) -> Response {
   machine = MachineName.parse(name)
-  members.confirm_caller(request, operator, given.password, accounts)
-  idempotency_sql.write(request, operator, tx => {
-    locked = lock_machine(operator, edit tx, machine)
-    device = "{locked.id}"
+  passwords.leave_room_for_polls(() => {
+    members.confirm_caller(request, operator, given.password, accounts)
+    idempotency_sql.write(request, operator, tx => {
+      locked = lock_machine(operator, edit tx, machine)
+      device = "{locked.id}"
 
-    // It may still have a key, if an older build issued that.
-    if locked.key_id is none { api_keys_sql.revoke_device_keys(edit tx, device) }
+      // It may still have a key, if an older build issued that.
+      if locked.key_id is none { api_keys_sql.revoke_device_keys(edit tx, device) }
 
-    token = auth.new_prefixed_token("key_")
-    options = api_keys_sql.Options { sessions: accounts.sessions() }
-    key = api_keys_sql.add(
-      edit tx,
-      operator,
-      "machine",
-      token,
-      options,
-      api_keys_sql.device_key_rights(device),
-      max_keys: 1,
-      replaces: locked.key_id.map(id => auth.Replaces { id }),
-    )
+      token = auth.new_prefixed_token("key_")
+      options = api_keys_sql.Options { sessions: accounts.sessions() }
+      key = api_keys_sql.add(
+        edit tx,
+        operator,
+        "machine",
+        token,
+        options,
+        api_keys_sql.device_key_rights(device),
+        max_keys: 1,
+        replaces: locked.key_id.map(id => auth.Replaces { id }),
+      )
 
-    set_key(operator, edit tx, locked.id, key.id)
-    http.json_with_token(201, "key", token)
+      set_key(operator, edit tx, locked.id, key.id)
+      http.json_with_token(201, "key", token)
+    })
   })
 }

@@ -8,6 +8,7 @@ import server/members
 import server/members_sql
 import server/verbs { Verbs }
 import ./access { accounts }
+import ./passwords
 
 pub fn add_routes(edit router: http.Router<Text>) {
   router.with(members.slow, group => {
@@ -23,7 +24,7 @@ pub fn add_routes(edit router: http.Router<Text>) {
 
 // The library slows down whoever guesses at passwords.
 fn log_in(_: Anyone<NoLimit>, request: Request) -> Response {
-  members.log_in_by_name(request, accounts)
+  passwords.leave_room_for_polls(() => members.log_in_by_name(request, accounts))
 }
 
 fn log_out(caller: SignedIn<Text>, request: Request) -> Response {
@@ -34,22 +35,26 @@ data PasswordChange is Json { password: account.Password, new_password: account.
 
 // All of the operator's sessions end, and the reply has the token of a new one.
 fn change_password(caller: SignedIn<Text>, request: Request, change: PasswordChange) -> Response {
-  members.new_password(
-    request,
-    caller,
-    change.password,
-    change.new_password,
-    accounts,
-    (_, member) => { member.to_response() },
-  )
+  passwords.leave_room_for_polls(() => {
+    members.new_password(
+      request,
+      caller,
+      change.password,
+      change.new_password,
+      accounts,
+      (_, member) => { member.to_response() },
+    )
+  })
 }
 
 data NewOperator is Json { name: Text, password: Text }
 
 fn add_operator(admin: Staff<Text>, request: Request, new: NewOperator) -> Response {
-  password = members.hash_password(new.password, accounts)
-  idempotency_sql.write(request, http.caller_of_staff(admin), tx => {
-    members.add_account(edit tx, new.name, password, accounts).to_member().to_response(201)
+  passwords.leave_room_for_polls(() => {
+    password = members.hash_password(new.password, accounts)
+    idempotency_sql.write(request, http.caller_of_staff(admin), tx => {
+      members.add_account(edit tx, new.name, password, accounts).to_member().to_response(201)
+    })
   })
 }
 
