@@ -56,11 +56,27 @@ in gzip.
 | anyone | `GET /healthz` | 200 while the server is up |
 
 A service is a DNS name, and a host is a DNS name or an IP address. Priorities and weights are 0 to
-65,535. A machine may have 1,000 targets, a service 10,000 and the zone 100,000, and one more gets 409.
+65,535.
 
 Send an `Idempotency-Key` with a `PUT` or a `DELETE`, so that a late retry of it can't undo a newer one.
 For a day, a retry gets the first answer. That includes a 403, a 404 or a 409, so use a new key to try
 again after one of those.
+
+## Limits
+- **Reads are public.** Anyone who can reach the server can see every host and port.
+- **Any operator may change any target.** Nobody owns a service.
+- **A target is live until it's deregistered.** There's no health check or expiry. Clients are sent to a
+  crashed machine until it deregisters or an operator removes its target, and until then a new machine
+  at its address gets 403 for that target.
+- **A machine is trusted within its services.** It can take all of their traffic by registering any host
+  at priority 0, and its next registration undoes a weight that an operator gave its target.
+- **Retries are only promised for `PUT` and `DELETE`.** A refused `POST` isn't remembered, so a late
+  retry of it is carried out if it has since become possible.
+- **A row that's written by hand has to use the spelling that replies use.** One with a host such as
+  `DB1.Internal` is resolved, but deregistering it gets 404, so it has to be removed by hand.
+- **A machine may have 1,000 targets, a service 10,000 and the zone 100,000.** One more gets 409.
+- **There's no rate limit.** With 90,000 targets on four cores, about 100 new ones are registered a
+  second. A service of 10,000 resolves about 200 times a second, and a flood of those delays the others.
 
 ## What's proved, and what's only tested
 The numbers are those of the rules in NOTES.md. A proof sees which statements are sent to Postgres,
