@@ -39,6 +39,21 @@ Downloads of the listing may add up to a quarter of the memory limit, and more t
 allow four times its size for each resolver that downloads it at once. At 100,000 targets it's 2 to 4 MB
 in gzip.
 
+## Replace an admin
+An admin may remove ordinary operators and earlier admins, but not themselves or a later admin. To shut
+out one who has left, or whose password is known:
+
+1. Restart a copy of the server with a new `ADMIN_PASSWORD`, and an `ADMIN_NAME` that no admin has ever
+   had and no operator has now. That adds the latest admin. With any other name it adds nobody, so a
+   removed admin never comes back.
+2. Log in as the new admin, and find the old one's `id` in `GET /operators`.
+3. Send `DELETE /operators/:id`. After its 204, their sessions have ended and they can't log in.
+4. The operators whom they added, the keys that they issued and all targets stay. If you don't trust
+   those, remove the operators, give the machines new keys, and check `GET /machines` and `GET /zone`.
+
+Admins who were added before they could be removed count as equally old. None of them may remove
+another, and any admin who's added now may remove them all.
+
 ## Routes
 | Who | Route | What it does |
 |---|---|---|
@@ -52,7 +67,7 @@ in gzip.
 | operator | `GET /machines`, `DELETE /machines/:name` | Lists machines, or removes one with its key and targets |
 | anyone | `POST /login` `{name, password}` | An operator's `token` |
 | operator | `POST /logout`, `POST /password` `{password, new_password}` | Ends the session, or changes the password |
-| admin | `POST /operators` `{name, password}`, `GET /operators`, `DELETE /operators/:id` | Adds, lists and removes operators |
+| admin | `POST /operators` `{name, password}`, `GET /operators`, `DELETE /operators/:id` | Adds, lists and removes operators, including earlier admins |
 | anyone | `GET /healthz` | 200 while the server is up |
 
 A service is a DNS name, and a host is a DNS name or an IP address. Priorities and weights are 0 to

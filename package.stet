@@ -13,5 +13,8 @@ limits src/main.stet
   only src/registry may use src/access.lock_targets_as
   only src/machines may use server/api_keys_sql.add
 
+  // Only adding an admin sets a role, or goes round the library's comparison of roles.
+  only src/admins may use members.set_role, members.allowed_by_app, src/access.latest_admin
+
   // Nothing but a poll can take the connections that are kept for polls.
   only src/main, src/listing may use src/polls.stet

@@ -14,6 +14,8 @@ import ./target { Target }
 // ## Callers
 
 pub const accounts = members_sql.Accounts {}
+
+// An ordinary operator's role is 0, and every admin's is at least this.
 pub const admin_role = 1
 
 // A bearer token is a machine's key or an operator's session. A key only works on a route that
@@ -34,6 +36,11 @@ Machines is tables.Shared { name = "machine" }
 pub fn machines(_operator: SignedIn<Text>) -> sql.Writable<Machines, sql.Everyone> {
   Machines.rows()
 }
+
+pub type LatestAdmin {}
+LatestAdmin is tables.Shared { name = "latest_admin" }
+
+pub fn latest_admin() -> sql.Writable<LatestAdmin, sql.Everyone> { LatestAdmin.rows() }
 
 pub type Zone {}
 Zone is tables.Shared { name = "zone" }

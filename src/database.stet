@@ -74,5 +74,16 @@ pub Migrations is db.Schema {
         where st_key.holder = 'tenant:device:' || machine.id
         """,
     ).ignorable(),
+    // Its one row has the role of the last admin to be added. An older build gives all of its
+    // admins the role 1, so the first one after them gets 2.
+    db.step(
+      "create_latest_admin",
+      """
+        create table latest_admin (
+          is_only boolean primary key default true check (is_only),
+          role bigint not null);
+        insert into latest_admin (role) values (1)
+        """,
+    ).ignorable(),
   ]
 }

@@ -15,6 +15,7 @@ import server/session
 import server/session_sql
 import server/slots
 import ./access
+import ./admins
 import ./database
 import ./listing
 import ./lookup
@@ -54,7 +55,7 @@ claim before registry.delete_of_machine(_, _, _, _) inside db.change {
   access.lock_targets_as returned (:operator, _)
 }
 
-// No other statement writes. Those for machines can't reach the targets (package.stet).
+// No other statement writes. Those for machines and admins can't reach the targets (package.stet).
 claim never uses Db.write except [
   registry.insert,
   registry.update,
@@ -63,6 +64,7 @@ claim never uses Db.write except [
   machines.upsert,
   machines.set_key,
   machines.delete,
+  admins.next_role,
 ]
 
 // ## The listing
@@ -108,9 +110,7 @@ fn serve(host: Host, port: net.Port, http_config: http.Config) {
   // conflicting.
   var opened = db.open_from_settings(db.all_read_committed())
   opened.migrate<database.Migrations>()
-  with Db = opened {
-    members.add_admin_from_env("ADMIN_NAME", "ADMIN_PASSWORD", access.accounts, access.admin_role)
-  }
+  with Db = opened { admins.add_from_env() }
 
   // The cores share what's created above. Each has its own copy of what's created inside this call.
   with listing.Listings = listing.Cache.new(), listing.BuildTurn = semaphore.Semaphore.new(1) {

@@ -64,6 +64,7 @@ fn list_operators(_: Staff<Text>) -> OperatorList {
   OperatorList { operators: members_sql.list().items }
 }
 
+// This gets 403 unless the admin's role is higher, which means that they came later (admins.stet).
 fn remove_operator(admin: Staff<Text>, edit tx: Tx, id: Str) {
   members.remove_account(edit tx, id, members.as_staff(admin), accounts)
 }
