@@ -96,3 +96,17 @@ test "starting with an ordinary operator's name doesn't make them an admin" {
     expect remove("admin", "carl") == 204
   })
 }
+
+test "a retry of a removal gets its first answer, even once that admin has gone" {
+  with_server(() => {
+    for name in ["bea", "cy"] { start_with(name) }
+    path = path_of("bea")
+    (admin, cy) = (log_in("admin"), log_in("cy"))
+    for _ in 0..2 {
+      expect admin.with_header("idempotency-key", "k").delete(path).status() == 403
+      expect cy.with_header("idempotency-key", "k").delete(path).status() == 204
+    }
+
+    expect cy.delete(path).status() == 404
+  })
+}

@@ -2,13 +2,14 @@
 import json { Json }
 import server/account
 import server/db { Tx }
-import server/http { Anyone, NoLimit, Request, Response, SignedIn, Staff }
+import server/http { Anyone, Attempt, NoLimit, Request, Response, SignedIn, Staff }
 import server/idempotency_sql
 import server/members
 import server/members_sql
 import server/verbs { Verbs }
 import ./access { accounts }
 import ./passwords
+import ./retries
 
 pub fn add_routes(edit router: http.Router<Text>) {
   router.with(members.slow, group => {
@@ -65,6 +66,8 @@ fn list_operators(_: Staff<Text>) -> OperatorList {
 }
 
 // This gets 403 unless the admin's role is higher, which means that they came later (admins.stet).
-fn remove_operator(admin: Staff<Text>, edit tx: Tx, id: Str) {
-  members.remove_account(edit tx, id, members.as_staff(admin), accounts)
+fn remove_operator(admin: Staff<Text>, edit tx: Tx, id: Str) -> Attempt<()> {
+  retries.attempt(edit tx, same => {
+    members.remove_account(edit same, id, members.as_staff(admin), accounts)
+  })
 }
