@@ -158,6 +158,14 @@ The checks of rights are also proved to refuse nothing else, and so never an ope
 **Only tested:** that a retry gets the first answer and changes nothing, even if that was a refusal or
 the machine has a new key. Each generated run ends by retrying its requests.
 
+### Admins (9)
+**Proved:** an operator is only removed with the permission of the admin who asks, which the library
+limits to lower roles.
+
+**Only tested:** that a later admin's role is higher, and that a removed one stays out. Generated starts
+and removals are compared with a plain list. Other tests have admins remove each other at once, and
+start several copies of the server with new admins at once.
+
 ### The rest
 The spelling of names, the limits, and the largest zone that they allow are only tested. Postgres checks
 at each write that a target's key is unique, its numbers are in range and its machine exists.

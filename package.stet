@@ -15,6 +15,7 @@ limits src/main.stet
 
   // Only adding an admin sets a role, or goes round the library's comparison of roles.
   only src/admins may use members.set_role, members.allowed_by_app, src/access.latest_admin
+  nobody may use members.as_self, members.delete_account
 
   // Nothing but a poll can take the connections that are kept for polls.
   only src/main, src/listing may use src/polls.stet

@@ -1,4 +1,5 @@
 import json
+import tasks
 import server/scenarios { Reply, TestClient, anonymous }
 import ./scenes { credentials, log_in, password_of, register, with_server }
 
@@ -108,5 +109,54 @@ test "a retry of a removal gets its first answer, even once that admin has gone"
     }
 
     expect cy.delete(path).status() == 404
+  })
+}
+
+test "when admins all try to remove each other at once, the latest remains" {
+  with_server(() => {
+    for name in ["bea", "cy"] { start_with(name) }
+    in_order = ["admin", "bea", "cy"]
+    (clients, paths) = (in_order.map(name => log_in(name)), in_order.map(name => path_of(name)))
+    statuses = tasks.map_index(9, n => clients[n / 3].delete(paths[n % 3]).status())
+    removals =
+      List.filled_by(9, n => (n / 3, n % 3)).filter(((by, of)) => statuses[3 * by + of] == 204)
+    expect removals.all(((by, of)) => by > of)
+    expect removals.map(((_, of)) => of).sorted() == [0, 1]
+    expect names(clients[2]) == ["cy"]
+  })
+}
+
+// ## Generated histories
+
+type Name = admin | bea | cy
+type Step = start(Name) | remove(by: Name, of: Name)
+type Steps = List<Step> where it.size <= 12
+
+test "whatever the starts and removals, just a later admin can remove an earlier one" (
+  steps: Steps,
+) {
+  set_time_limit(120s)
+  with_server(() => {
+    var added: List<Name> = [:admin], remaining: List<Name> = [:admin]
+    for step in steps {
+      match step {
+        :start(name) => {
+          start_with(name.name)
+          if not added.has(name) {
+            added.push(name)
+            remaining.push(name)
+          }
+        }
+        :remove(by, of) => {
+          (later, earlier) = (remaining.find(by) else continue, remaining.find(of) else continue)
+          expect remove(by.name, of.name) == if later > earlier { 204 } else { 403 }
+          if later > earlier { _ = remaining.remove(earlier) }
+        }
+      }
+
+      for name in Name.all {
+        expect (login_status(name.name) == 200) == remaining.has(name)
+      }
+    }
   })
 }

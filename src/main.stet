@@ -67,6 +67,13 @@ claim never uses Db.write except [
   admins.next_role,
 ]
 
+// ## Who removes an operator
+
+// It's always with a staff caller's own permission, which only covers roles below theirs.
+claim before members.remove_account(_, _, permission, _) inside db.change {
+  any members.as_staff(_) returned own { identical(own, permission) }
+}
+
 // ## The listing
 
 // Its version and its targets are read in one of the database's snapshots.
