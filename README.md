@@ -118,7 +118,8 @@ names that are nearly alike.
   it holds a permit, and only if the cache had nothing for the edition that it last read. It then gives
   the cache what it built.
 - A poll only reaches the database through the reader in src/polls.stet.
-- A password is only checked or hashed by a request that's counted against a limit.
+- The calls that log in, or that confirm, change or hash a request's password, all run under a limit on
+  how many may at once.
 
 **Only tested**
 - That a snapshot's targets are those of its version, and that each write makes a new version. Tests
@@ -126,9 +127,9 @@ names that are nearly alike.
   changes, also across two copies of the server, and inject crashes and lost connections.
 - That there's one permit and one cache, and so that each copy of the server builds at most once for a
   change. A script also measures that polls use too little CPU to be compressing.
-- That the reader's connections are its own, and so that a poll doesn't wait for changes. Generated
+- That polls are given that reader and connections of its own, and so don't wait for changes. Generated
   runs poll while every kind of change waits behind an open transaction, and a script has 200 wait.
-  Another checks that the limit leaves polls room when hundreds of logins wait.
+  Another checks that the limit on passwords leaves polls room when hundreds of logins wait.
 
 ### Rights (6)
 **Proved,** for every route, including any that's added later
