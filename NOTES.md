@@ -1,7 +1,9 @@
 # Notes
 
 ## Open questions
-None.
+- Is a lock that shuts out all readers an outage? It stops renewals, so we count it as one: after 2
+  seconds of such a lock on a table that they read, every lease starts afresh. A crashed machine's
+  targets then last up to one more lease. Otherwise a long `truncate` or `alter table` would empty the zone.
 
 ## Rules that must always hold
 1. A client is only sent to the lowest-numbered tier that has a live target.
@@ -13,6 +15,10 @@ None.
 7. For a day after a `PUT` or a `DELETE` is answered, a retry under its `Idempotency-Key` changes nothing.
 8. A poll of the listing never waits for someone's unfinished change.
 9. An admin is only ever removed by a later admin, so one always remains.
+10. A target never expires until a whole lease has passed since its machine last registered or renewed it.
+11. A renewal never changes what's registered, or the listing's version.
+12. A renewal never waits for someone's unfinished or waiting change, and holds up no poll or resolution.
+13. After 5 seconds in which no copy could reach the database, every lease starts afresh.
 
 ## Other rules
 - A tier's draws start at zero and stop just short of its total weight plus its count of zero-weight
@@ -31,3 +37,9 @@ None.
 - An admin's `role` is their rank: a later admin's is higher, and an ordinary operator's is 0. Admins
   who were stored before there were ranks all have 1, and no new admin does.
 - Starting the server with an admin's name again doesn't change their rank or their password.
+- A lease is counted by the database's clock. A registration that had to wait starts it after the wait.
+- A lease belongs to one registration of a target. A write by hand that deletes the target, or changes
+  its service, host, port or machine, ends the lease. One that changes its priority or weight doesn't.
+- An operator may send `"lease": null`. Like leaving it out, that leaves a machine's lease running.
+- `POST /renew` ignores an `Idempotency-Key`, so each one renews.
+- A copy that has been told to stop no longer counts as running, even while its last requests finish.
