@@ -52,7 +52,21 @@ pub fn public_targets() -> sql.Rows<Target> {
   "select service, host, port, priority, weight from {Targets.rows()}"
 }
 
+pub fn targets_of(machine_id: Int) -> sql.Rows<Targets> {
+  Targets.rows().where("machine_id = {machine_id}").read_only()
+}
+
 pub type LockedTargets = sql.Writable<Targets, sql.Everyone>
+
+pub type Leases {}
+Leases is tables.Shared { name = "lease" }
+
+pub fn leases() -> sql.Rows<Leases> { Leases.rows().read_only() }
+
+// The lock on the targets covers their leases too.
+pub fn locked_leases(_targets: LockedTargets) -> sql.Writable<Leases, sql.Everyone> {
+  Leases.rows()
+}
 
 // Waits for any other writer, and keeps the rest out until `tx` ends.
 fn lock_targets(edit tx: Tx) -> LockedTargets {

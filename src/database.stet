@@ -85,5 +85,41 @@ pub Migrations is db.Schema {
         insert into latest_admin (role) values (1)
         """,
     ).ignorable(),
+    // Leases have a table of their own, since any write to `target` makes a version. A foreign key
+    // would refuse a `truncate target`, so triggers end a lease when its target goes. `execute`
+    // plans afresh, as a statement may have deleted one target or all of them.
+    db.step(
+      "create_lease",
+      """
+        create table lease (
+          service text collate "C" not null,
+          host text collate "C" not null,
+          port integer not null,
+          machine_id bigint not null,
+          seconds integer not null check (seconds between 2 and 86400),
+          started_at timestamptz not null,
+          primary key (service, host, port));
+        create function end_leases() returns trigger language plpgsql as $$
+          begin
+            if tg_op = 'TRUNCATE' then
+              delete from lease;
+            elsif tg_op = 'DELETE' then
+              execute 'delete from lease using gone where (lease.service, lease.host, lease.port)
+                = (gone.service, gone.host, gone.port)';
+            else
+              delete from lease where (service, host, port) = (old.service, old.host, old.port);
+            end if;
+            return null;
+          end $$;
+        create trigger end_leases_on_truncate after truncate on target
+          for each statement execute function end_leases();
+        create trigger end_leases_on_delete after delete on target referencing old table as gone
+          for each statement execute function end_leases();
+        create trigger end_leases_on_update after update on target for each row
+          when ((old.service, old.host, old.port, old.machine_id)
+            is distinct from (new.service, new.host, new.port, new.machine_id))
+          execute function end_leases()
+        """,
+    ),
   ]
 }

@@ -1,5 +1,6 @@
 // Operators enroll machines, say which services each may register for, and hand out their keys.
 import error
+import format { Flat }
 import json { Json }
 import sql { Row }
 import server/account
@@ -13,13 +14,16 @@ import server/owned
 import server/row
 import server/verbs { Verbs }
 import ./access { accounts }
+import ./leases
 import ./names { MachineName, Service }
 import ./passwords
 import ./registry
 import ./retries
+import ./target { Lease, Target }
 
 pub fn add_routes(edit router: http.Router<Text>) {
   router.read("GET /machines", list_machines)
+  router.read("GET /machines/:name/targets", list_targets)
   router.change("PUT /machines/:name", enroll)
   router.change("DELETE /machines/:name", remove)
   router.with(members.slow, group => group.write("POST /machines/:name/key", replace_key))
@@ -29,6 +33,22 @@ data Machine is Json, Row { name: Text, services: List<Text> }
 
 fn list_machines(operator: SignedIn<Text>, paging: owned.Wanted<1_000>) -> Page<Machine> {
   db.page<Machine>(access.machines(operator), "name", paging.page())
+}
+
+data Watched { target: Flat<Target>, lease: Lease?, seconds_left: Int? }
+Watched is Json { writes_null = true }
+data WatchedList is Json { targets: List<Watched> }
+
+fn list_targets(operator: SignedIn<Text>, name: Str) -> WatchedList {
+  machine = MachineName.parse(name)
+  id = db.one<Int>("select id from {access.machines(operator)} where name = {machine.text}")
+  targets = leases.held_by(error.found(id)).map(held => Watched {
+    target: Flat(held.target),
+    lease: held.lease,
+    seconds_left: held.time_left.map(leases.seconds_left),
+  })
+
+  WatchedList { targets }
 }
 
 data Enrollment is Json { services: List<Text> }

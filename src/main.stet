@@ -61,6 +61,7 @@ claim never uses Db.write except [
   registry.update,
   registry.delete,
   registry.delete_of_machine,
+  registry.set_lease,
   machines.upsert,
   machines.set_key,
   machines.delete,

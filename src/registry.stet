@@ -12,7 +12,7 @@ import ./names { TargetKey }
 import ./quota { Usage }
 import ./retries
 import ./rights { Actor }
-import ./target { Priority, Weight }
+import ./target { Lease, Priority, Weight }
 import ./zone
 
 pub fn add_routes(edit router: http.Router<Text>) {
@@ -22,7 +22,10 @@ pub fn add_routes(edit router: http.Router<Text>) {
   })
 }
 
-data Ranking is Json, Row { priority: Priority, weight: Weight }
+data Registration is Json { priority: Priority, weight: Weight, lease: Lease? }
+data Ranking is Row { priority: Priority, weight: Weight }
+
+fn Registration.ranking(self) -> Ranking { Ranking { priority: @priority, weight: @weight } }
 
 // `machine_id` is the machine that registered it, or none if an operator did.
 data Stored is Row { ranking: Ranking, machine_id: Int? }
@@ -76,6 +79,20 @@ fn delete_of_machine(edit tx: Tx, targets: LockedTargets, machine_id: Int, kept:
   }
 }
 
+// `now()` would be from before the transaction waited for its locks.
+fn set_lease(edit tx: Tx, targets: LockedTargets, key: TargetKey, owner: Int, lease: Lease?) {
+  stored = access.locked_leases(targets)
+  match lease {
+    none => tx.execute("delete from {stored} where {has_key(key)}")
+    some(seconds) => tx.execute("""
+      insert into {stored} (service, host, port, machine_id, seconds, started_at)
+      values ({key.service}, {key.host}, {key.port}, {owner}, {seconds}, clock_timestamp())
+      on conflict (service, host, port) do update
+      set machine_id = excluded.machine_id, seconds = excluded.seconds, started_at = excluded.started_at
+      """)
+  }
+}
+
 // ## Changes
 
 fn register(
@@ -84,20 +101,29 @@ fn register(
   service: Str,
   host: Str,
   port: Int,
-  ranking: Ranking,
+  sent: Registration,
 ) -> Attempt<Done> {
   claim if succeeds and result is :passed(_) {
-    any put(_, _, key, given) returned _ {
-      TargetKey.parse(service, host, port) returned key and given == ranking
+    any put(_, _, key, ranking, lease) returned _ {
+      TargetKey.parse(service, host, port) returned key
+        and ranking == sent.ranking()
+        and lease == sent.lease
     }
   }
 
   key = TargetKey.parse(service, host, port)
-  retries.attempt(edit tx, same => put(caller, edit same, key, ranking))
+  retries.attempt(edit tx, same => put(caller, edit same, key, sent.ranking(), sent.lease))
 }
 
-// Every write makes a new version for all resolvers to download, so a repeat writes nothing.
-fn put(caller: SignedIn<Text>, edit tx: Tx, key: TargetKey, ranking: Ranking) -> Done {
+// Every write to a target makes a new version for all resolvers to download, so a repeat only
+// writes the lease.
+fn put(
+  caller: SignedIn<Text>,
+  edit tx: Tx,
+  key: TargetKey,
+  ranking: Ranking,
+  lease: Lease?,
+) -> Done {
   // It's only confirmed if that ranking was written for the target, or was there already.
   claim if succeeds {
     insert(_, _, key, ranking, _) returned _
@@ -106,6 +132,7 @@ fn put(caller: SignedIn<Text>, edit tx: Tx, key: TargetKey, ranking: Ranking) ->
   }
 
   (actor, targets) = access.lock_targets_as(caller, edit tx)
+  rights.check_lease(actor, lease)
   rights.check_service(actor, key.service)
 
   match find(edit tx, targets, key) {
@@ -119,6 +146,8 @@ fn put(caller: SignedIn<Text>, edit tx: Tx, key: TargetKey, ranking: Ranking) ->
     }
   }
 
+  // This comes last, so that no wait uses up any of the lease.
+  if actor is :machine(id, _) { set_lease(edit tx, targets, key, id, lease) }
   done(edit tx)
 }
 

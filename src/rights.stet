@@ -1,5 +1,6 @@
 // Who may change which targets.
 import error
+import ./target { Lease }
 
 pub type Actor = operator | machine(id: Int, services: List<Text>)
 
@@ -24,5 +25,14 @@ pub fn check_owner(actor: Actor, owner: Int?) {
   :machine(id, _) = actor else return
   if owner != id {
     fail error.new(403, "Someone else registered that target.", code: "not_yours")
+  }
+}
+
+// Only a machine can renew a lease, so only a machine may ask for one.
+pub fn check_lease(actor: Actor, lease: Lease?) {
+  claim fails == (actor is :operator and lease is not none)
+
+  if actor is :operator and lease is not none {
+    fail error.new(400, "Only a machine's registration may have a lease.", code: "bad_lease")
   }
 }

@@ -1,6 +1,6 @@
 // Helpers for tests that run the real server beside an empty database, on a simulated network and
 // clock.
-import json
+import json { Json }
 import keys { FakeKeys }
 import sql
 import tasks
@@ -142,3 +142,38 @@ pub fn resolve(service: Str) -> Text? {
 }
 
 pub fn listing() -> Reply { anonymous().get("/zone") }
+
+// ## Leases
+
+// `one` and `two` are machines that are enrolled for "web".
+pub data Fleet { admin: TestClient, one: TestClient, two: TestClient }
+
+pub fn with_fleet(scene: fn(Fleet)) {
+  with_server(() => {
+    admin = log_in("admin")
+    scene(Fleet {
+      admin,
+      one: add_machine(admin, "one", ["web"]),
+      two: add_machine(admin, "two", ["web"]),
+    })
+  })
+}
+
+// Registers a target of "web" with a lease.
+pub fn lease(client: TestClient, target: Str, seconds: Int) -> Reply {
+  body = json.object().put("priority", 0).put("weight", 1).put("lease", seconds).finish()
+  client.put("/services/web/targets/{target}", body)
+}
+
+data Watched is Json { host: Text, lease: Int?, seconds_left: Int? }
+
+// Describes each of a machine's targets, as in "a 28/30" if the host a has 28 of its 30 seconds
+// left.
+pub fn leases_of(operator: TestClient, machine: Str) -> List<Text> {
+  shown = operator.get("/machines/{machine}/targets").json_at("targets")
+  json.decode<List<Watched>>(shown).map(target => match (target.seconds_left, target.lease) {
+    (none, none) => copy target.host
+    (some(left), some(seconds)) => "{target.host} {left}/{seconds}"
+    else => panic("a target has both or neither")
+  })
+}
