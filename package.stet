@@ -19,3 +19,6 @@ limits src/main.stet
 
   // Nothing but a poll can take the connections that are kept for polls.
   only src/main, src/listing may use src/polls.stet
+
+  // Only a renewal writes without holding its caller's key.
+  only src/leases may use db.skip_caller_check

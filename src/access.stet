@@ -68,6 +68,11 @@ pub fn locked_leases(_targets: LockedTargets) -> sql.Writable<Leases, sql.Everyo
   Leases.rows()
 }
 
+pub type Heartbeats {}
+Heartbeats is tables.Shared { name = "heartbeat" }
+
+pub fn heartbeats() -> sql.Writable<Heartbeats, sql.Everyone> { Heartbeats.rows() }
+
 // Waits for any other writer, and keeps the rest out until `tx` ends.
 fn lock_targets(edit tx: Tx) -> LockedTargets {
   _ = row.required(tx.one<Int>("select version from {Zone.rows()} for update"))

@@ -16,6 +16,7 @@ const open_to_all: [Str] = [
 const open_to_machines: [Str] = [
   "PUT /services/:service/targets/:host/:port",
   "DELETE /services/:service/targets/:host/:port",
+  "POST /renew",
 ]
 
 test "a stranger and a machine are refused by every route that isn't listed as theirs" {
@@ -80,6 +81,7 @@ test "a password, a session's token and a machine's key are never logged or stor
       client = anonymous().with_header("authorization", "Bearer {secret}")
       expect register(client, "some-service", "box/80").status() == 200
       expect register(client, "some-service", "box/0").status() == 400
+      expect scenes.renew(client).status() == if secret == key { 200 } else { 401 }
     }
 
     expect anonymous().post("/login", scenes.credentials("admin", password_of("ann"))).status()

@@ -121,5 +121,21 @@ pub Migrations is db.Schema {
           execute function end_leases()
         """,
     ),
+    // Each machine has one row, which is all that its renewals write. With a foreign key, they'd
+    // wait for an unfinished change to `machine`.
+    db.step(
+      "create_heartbeat",
+      """
+        create table heartbeat (machine_id bigint primary key, renewed_at timestamptz);
+        create function add_heartbeat() returns trigger language plpgsql as $$
+          begin
+            insert into heartbeat (machine_id) values (new.id) on conflict do nothing;
+            return null;
+          end $$;
+        create trigger add_heartbeat after insert on machine
+          for each row execute function add_heartbeat();
+        insert into heartbeat (machine_id) select id from machine
+        """,
+    ),
   ]
 }

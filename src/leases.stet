@@ -1,6 +1,9 @@
 // When each lease runs out. Every time here is the database's, so the copies' clocks needn't agree.
+import error
 import sql { Row }
+import server/api_keys_sql
 import server/db
+import server/http { SignedIn }
 import ./access
 import ./target { Lease, Port, Target }
 
@@ -18,8 +21,8 @@ pub Running is Row
 pub fn running() -> sql.Rows<Running> {
   """
     select service, host, port, machine_id, seconds,
-      started_at + seconds * interval '1 second' as ends_at
-    from {access.leases()}
+      greatest(started_at, renewed_at) + seconds * interval '1 second' as ends_at
+    from {access.leases()} join {access.heartbeats()} using (machine_id)
     """
 }
 
@@ -36,6 +39,23 @@ pub fn held_by(machine_id: Int) -> List<Held> {
       left join {running()} running using (service, host, port, machine_id)
     order by service, host, port
     """)
+}
+
+fn record_heartbeat(machine_id: Int) {
+  _ = db.must_change("""
+    update {access.heartbeats()} set renewed_at = clock_timestamp() where machine_id = {machine_id}
+    """)
+}
+
+// Starts all of a machine's leases afresh, and returns its targets. It doesn't hold the caller's
+// key as other writes do, since it would then wait behind any change that has locked that.
+pub fn renew(caller: SignedIn<Text>) -> List<Held> {
+  machine_id = api_keys_sql.device_of(caller).to_int() else panic("a device is a machine's id")
+  db.skip_caller_check(() => record_heartbeat(machine_id)) catch error.Error { status: 404, .. } {
+    fail error.new(401, "This machine has been removed.", code: "removed")
+  }
+
+  held_by(machine_id)
 }
 
 pub fn seconds_left(time_left: Duration) -> Int {

@@ -88,6 +88,7 @@ fn set_key(operator: SignedIn<Text>, edit tx: Tx, id: Int, key_id: Text) {
 
 fn delete(operator: SignedIn<Text>, edit tx: Tx, id: Int) {
   tx.must_change("delete from {access.machines(operator)} where id = {id}")
+  tx.execute("delete from {access.heartbeats()} where machine_id = {id}")
 }
 
 // Revoking the key waits for the machine's writes, so no target of its can turn up afterward.

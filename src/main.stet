@@ -7,6 +7,7 @@ import net
 import semaphore
 import settings
 import system
+import server/auth
 import server/config
 import server/db { Db }
 import server/http
@@ -17,6 +18,7 @@ import server/slots
 import ./access
 import ./admins
 import ./database
+import ./leases
 import ./listing
 import ./lookup
 import ./machines
@@ -24,6 +26,7 @@ import ./names { TargetKey }
 import ./operators
 import ./polls
 import ./registry
+import ./renewals
 import ./zone
 
 // ## Who writes a target
@@ -62,6 +65,7 @@ claim never uses Db.write except [
   registry.delete,
   registry.delete_of_machine,
   registry.set_lease,
+  leases.record_heartbeat,
   machines.upsert,
   machines.set_key,
   machines.delete,
@@ -110,10 +114,17 @@ fn add_routes(edit router: http.Router<Text>) {
   machines.add_routes(edit router)
   operators.add_routes(edit router)
   registry.add_routes(edit router)
+  renewals.add_routes(edit router)
   router.health("/healthz", () => true)
 }
 
-fn serve(host: Host, port: net.Port, http_config: http.Config) {
+// `sign_in_to_renew` uses the `Db` from where it's written, and is meant to miss the one in here.
+fn serve(
+  host: Host,
+  port: net.Port,
+  http_config: http.Config,
+  sign_in_to_renew: fn(http.SignInRequest) -> auth.SignIn<Text>,
+) {
   // Every change to a target writes the zone's row, so they queue for its lock instead of
   // conflicting.
   var opened = db.open_from_settings(db.all_read_committed())
@@ -124,7 +135,18 @@ fn serve(host: Host, port: net.Port, http_config: http.Config) {
   with listing.Listings = listing.Cache.new(), listing.BuildTurn = semaphore.Semaphore.new(1) {
     cores.each(config.core_count(port), _ => {
       with Db = opened, session.Sessions = session_sql.in_db() {
-        http.serve(host, port, http_config, access.sign_in, http.json_errors, add_routes)
+        http.serve(
+          host,
+          port,
+          http_config,
+          request => if renewals.is_renewal(request) {
+            sign_in_to_renew(request)
+          } else {
+            access.sign_in(request)
+          },
+          http.json_errors,
+          add_routes,
+        )
       }
     })
   }
@@ -141,8 +163,17 @@ fn main() {
   http_config.validate(host)
 
   // A provider uses the ports from outside its own `with`, so polls get the first of these pools,
-  // and everything else gets the second. Two databases in one pool would share its limit.
+  // renewals get the next two, and everything else gets the last. Two databases in one pool would
+  // share its limit.
   with db.Pool = db.new_pool(), Db = polls.open_database(), polls.Committed = polls.Reader {} {
-    with db.Pool = db.new_pool() { serve(host, port, http_config) }
+    with db.Pool = db.new_pool(),
+        Db = renewals.open_database(),
+        renewals.Heartbeats = renewals.Recorder {} {
+      with db.Pool = db.new_pool(), Db = renewals.open_database_for_keys() {
+        with db.Pool = db.new_pool() {
+          serve(host, port, http_config, request => renewals.sign_in(request))
+        }
+      }
+    }
   }
 }

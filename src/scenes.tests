@@ -165,6 +165,8 @@ pub fn lease(client: TestClient, target: Str, seconds: Int) -> Reply {
   client.put("/services/web/targets/{target}", body)
 }
 
+pub fn renew(client: TestClient) -> Reply { client.post("/renew", "") }
+
 data Watched is Json { host: Text, lease: Int?, seconds_left: Int? }
 
 // Describes each of a machine's targets, as in "a 28/30" if the host a has 28 of its 30 seconds

@@ -1,4 +1,5 @@
-// Polls that arrive while changes are waiting behind a transaction that someone has left open.
+// Polls and renewals that arrive while changes are waiting behind a transaction that someone has
+// left open.
 import sql
 import tasks
 import server/scenarios { Reply, TestClient, anonymous, wait }
@@ -68,9 +69,10 @@ fn Unfinished.statements(self) -> List<Sql> {
       "update target set weight = 9",
       "select from st_key for update",
       "select from st_session for update",
+      "select from machine for update",
     ]
     :lock_of_every_table => [
-      "lock table zone, target, machine, st_key, st_member, st_session in exclusive mode",
+      "lock table zone, target, lease, machine, st_key, st_member, st_session in exclusive mode",
     ]
   }
 }
@@ -128,6 +130,12 @@ fn play(jam: Jam, changes: [Change]) {
         for listing in tasks.map(callers, caller => caller.get("/zone")) {
           expect (listing.int_at("version"), listing.json_at("targets")) == (version, committed)
         }
+
+        // A new key may have been issued by now, since that doesn't wait for the zone.
+        for n, reply in tasks.map(machines, machine => scenes.renew(machine.with_timeout(1s))) {
+          if changes[n] is :rekey and reply.status() == 401 { continue }
+          expect reply.int_at("targets.size") == 1 and reply.int_at("targets.0.weight") == 1
+        }
       },
     )
 
@@ -139,7 +147,7 @@ type Changes = List<Change> where it.size <= 12
 type Connections = Int where 1 <= it <= 8
 
 // The pools are small, so that a few changes can fill them.
-test "no poll waits, whatever is unfinished and whichever changes wait behind it" (
+test "no poll or renewal waits, whatever is unfinished and whichever changes wait behind it" (
   unfinished: Unfinished,
   kept: Kept,
   is_idle: Bool,
@@ -150,7 +158,7 @@ test "no poll waits, whatever is unfinished and whichever changes wait behind it
   play(Jam { unfinished, kept, is_idle, connections }, changes)
 }
 
-test "no poll waits when changes of every kind outnumber the usual connections" {
+test "no poll or renewal waits when changes of every kind outnumber the usual connections" {
   set_time_limit(120s)
   jam = Jam {
     unfinished: each(Unfinished.all),
