@@ -11,6 +11,7 @@ limits src/main.stet
 
   // Every write to a target goes through the registry's checks, and every key through an operator.
   only src/registry may use src/access.lock_targets_as
+  only src/access, src/registry may use src/access.lock_targets
   only src/machines may use server/api_keys_sql.add
 
   // Only adding an admin sets a role, or goes round the library's comparison of roles.

@@ -68,20 +68,29 @@ pub fn locked_leases(_targets: LockedTargets) -> sql.Writable<Leases, sql.Everyo
   Leases.rows()
 }
 
+// This is only for reading, but a statement that takes locks can't have read-only rows in it.
+pub fn owners(_targets: LockedTargets) -> sql.Writable<Machines, sql.Everyone> { Machines.rows() }
+
 pub type Heartbeats {}
 Heartbeats is tables.Shared { name = "heartbeat" }
 
 pub fn heartbeats() -> sql.Writable<Heartbeats, sql.Everyone> { Heartbeats.rows() }
 
 // Waits for any other writer, and keeps the rest out until `tx` ends.
-fn lock_targets(edit tx: Tx) -> LockedTargets {
+pub fn lock_targets(edit tx: Tx) -> LockedTargets {
   _ = row.required(tx.one<Int>("select version from {Zone.rows()} for update"))
   Targets.rows()
 }
 
-// This is the only way to write targets. It locks them for an operator or a machine, and says which
-// it is. Neither a machine's key nor its services can be taken away before `tx` ends without that
-// change seeing what `tx` wrote.
+// Waits for whatever a delete would, as for a `create index`, but makes no version. The triggers of
+// a delete write to the other two tables.
+pub fn lock_for_delete(edit tx: Tx, _targets: LockedTargets) {
+  tx.execute("lock table target, zone, lease in row exclusive mode")
+}
+
+// This is the only way for a request to write targets. It locks them for an operator or a machine,
+// and says which it is. Neither a machine's key nor its services can be taken away before `tx` ends
+// without that change seeing what `tx` wrote.
 pub fn lock_targets_as(caller: SignedIn<Text>, edit tx: Tx) -> (Actor, LockedTargets) {
   claim if succeeds { lock_targets returned _ }
 

@@ -4,26 +4,26 @@ import sql { Row }
 import server/api_keys_sql
 import server/db
 import server/http { SignedIn }
+import server/row
 import ./access
-import ./target { Lease, Port, Target }
+import ./target { Lease, Target }
 
-pub data Running {
-  service: Text,
-  host: Text,
-  port: Port,
-  machine_id: Int,
-  seconds: Lease,
-  ends_at: Moment,
+type End {}
+pub type Condition {}
+
+// These are for a statement that joins a lease with its machine's heartbeat.
+fn ends_at() -> sql.Fragment<End> {
+  "greatest(started_at, renewed_at) + seconds * interval '1 second'"
 }
 
-pub Running is Row
+pub fn has_run_out() -> sql.Fragment<Condition> { "{ends_at()} <= statement_timestamp()" }
 
-pub fn running() -> sql.Rows<Running> {
-  """
-    select service, host, port, machine_id, seconds,
-      greatest(started_at, renewed_at) + seconds * interval '1 second' as ends_at
-    from {access.leases()} join {access.heartbeats()} using (machine_id)
-    """
+pub fn has_any_run_out() -> Bool {
+  count = db.one<Int>("""
+    select count(*) from {access.leases()} join {access.heartbeats()} using (machine_id)
+    where {has_run_out()}
+    """)
+  row.required(count) > 0
 }
 
 // `time_left` is negative if the lease has run out, and the target has yet to be deregistered.
@@ -34,9 +34,10 @@ pub Held is Row
 pub fn held_by(machine_id: Int) -> List<Held> {
   db.all<Held>("""
     select service, host, port, priority, weight, seconds as lease,
-      ends_at - clock_timestamp() as time_left
+      {ends_at()} - clock_timestamp() as time_left
     from {access.targets_of(machine_id)}
-      left join {running()} running using (service, host, port, machine_id)
+      left join {access.leases()} using (service, host, port, machine_id)
+      left join {access.heartbeats()} using (machine_id)
     order by service, host, port
     """)
 }

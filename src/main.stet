@@ -18,6 +18,7 @@ import server/slots
 import ./access
 import ./admins
 import ./database
+import ./expiry
 import ./leases
 import ./listing
 import ./lookup
@@ -64,7 +65,9 @@ claim never uses Db.write except [
   registry.update,
   registry.delete,
   registry.delete_of_machine,
+  registry.delete_expired,
   registry.set_lease,
+  access.lock_for_delete,
   leases.record_heartbeat,
   machines.upsert,
   machines.set_key,
@@ -115,6 +118,7 @@ fn add_routes(edit router: http.Router<Text>) {
   operators.add_routes(edit router)
   registry.add_routes(edit router)
   renewals.add_routes(edit router)
+  expiry.add_jobs(edit router)
   router.health("/healthz", () => true)
 }
 
@@ -163,12 +167,13 @@ fn main() {
   http_config.validate(host)
 
   // A provider uses the ports from outside its own `with`, so polls get the first of these pools,
-  // renewals get the next two, and everything else gets the last. Two databases in one pool would
+  // leases get the next two, and everything else gets the last. Two databases in one pool would
   // share its limit.
   with db.Pool = db.new_pool(), Db = polls.open_database(), polls.Committed = polls.Reader {} {
     with db.Pool = db.new_pool(),
         Db = renewals.open_database(),
-        renewals.Heartbeats = renewals.Recorder {} {
+        renewals.Heartbeats = renewals.Recorder {},
+        expiry.Jobs = expiry.Runner {} {
       with db.Pool = db.new_pool(), Db = renewals.open_database_for_keys() {
         with db.Pool = db.new_pool() {
           serve(host, port, http_config, request => renewals.sign_in(request))

@@ -8,6 +8,7 @@ import server/http { Attempt, SignedIn }
 import server/row
 import server/verbs { Verbs }
 import ./access { LockedTargets }
+import ./leases
 import ./names { TargetKey }
 import ./quota { Usage }
 import ./retries
@@ -79,18 +80,48 @@ fn delete_of_machine(edit tx: Tx, targets: LockedTargets, machine_id: Int, kept:
   }
 }
 
-// `now()` would be from before the transaction waited for its locks.
+data Expired is Row { service: Text, host: Text, port: Int, machine: Text }
+
+// This keeps the transaction short, even if the whole zone runs out together.
+const max_expired_at_once = 5_000
+
+// This locks each machine's heartbeat and looks at it again, so a renewal either saves a target or
+// finds it gone. Those renewals then wait for the commit, so from here on `tx` must wait for
+// nothing. That's why it first takes the locks that a delete needs, and leaves locked rows for a
+// later round.
+fn find_expired(edit tx: Tx, targets: LockedTargets) -> List<Expired> {
+  access.lock_for_delete(edit tx, targets)
+  tx.all<Expired>("""
+    select service, host, port,
+      (select owner.name from {access.owners(targets)} owner where owner.id = live.machine_id) as machine
+    from {targets} live
+      join {access.locked_leases(targets)} using (service, host, port, machine_id)
+      join {access.heartbeats()} using (machine_id)
+    where {leases.has_run_out()}
+    limit {max_expired_at_once} for update skip locked
+    """)
+}
+
+fn delete_expired(edit tx: Tx, targets: LockedTargets, expired: [Expired]) {
+  tx.must_change("""
+    delete from {targets} where (service, host, port) in (select * from unnest(
+      {expired.map(each => copy each.service)}::text[],
+      {expired.map(each => copy each.host)}::text[],
+      {expired.map(each => each.port)}::integer[]))
+    """)
+}
+
+// The delete does any waiting, so none of the new lease is used up by that. `now()` would be from
+// when the transaction began.
 fn set_lease(edit tx: Tx, targets: LockedTargets, key: TargetKey, owner: Int, lease: Lease?) {
   stored = access.locked_leases(targets)
-  match lease {
-    none => tx.execute("delete from {stored} where {has_key(key)}")
-    some(seconds) => tx.execute("""
-      insert into {stored} (service, host, port, machine_id, seconds, started_at)
-      values ({key.service}, {key.host}, {key.port}, {owner}, {seconds}, clock_timestamp())
-      on conflict (service, host, port) do update
-      set machine_id = excluded.machine_id, seconds = excluded.seconds, started_at = excluded.started_at
-      """)
-  }
+  remove_old: sql.Statement = "delete from {stored} where {has_key(key)}"
+  seconds = lease else return tx.execute(remove_old)
+  _ = tx.execute_and_count(remove_old)
+  tx.execute("""
+    insert into {stored} (service, host, port, machine_id, seconds, started_at)
+    values ({key.service}, {key.host}, {key.port}, {owner}, {seconds}, clock_timestamp())
+    """)
 }
 
 // ## Changes
@@ -182,4 +213,28 @@ pub fn deregister_machine(caller: SignedIn<Text>, edit tx: Tx, machine_id: Int, 
   (actor, targets) = access.lock_targets_as(caller, edit tx)
   if actor is not :operator { fail error.forbidden() }
   delete_of_machine(edit tx, targets, machine_id, kept)
+}
+
+// Returns how many it deregistered.
+fn deregister_some_expired() -> Int {
+  db.transaction(tx => {
+    targets = access.lock_targets(edit tx)
+    expired = find_expired(edit tx, targets)
+
+    // A renewal or another copy may have come first, and even an empty delete makes a version.
+    if not expired.is_empty() { delete_expired(edit tx, targets, expired) }
+
+    for Expired { service, host, port, machine } in expired {
+      tx.log_after_commit(
+        "lease expired: service {service} host {host} port {port} machine {machine}"
+      )
+    }
+
+    expired.size
+  })
+}
+
+// Deregisters the targets whose leases have run out.
+pub fn deregister_expired() {
+  while deregister_some_expired() >= max_expired_at_once {}
 }

@@ -143,6 +143,15 @@ pub fn resolve(service: Str) -> Text? {
 
 pub fn listing() -> Reply { anonymous().get("/zone") }
 
+data Listed is Json { host: Text }
+
+// Returns the hosts in the listing, which has to be at `version`.
+pub fn hosts_at(version: Int) -> List<Text> {
+  reply = anonymous().with_timeout(1s).get("/zone")
+  expect reply.int_at("version") == version
+  json.decode<List<Listed>>(reply.json_at("targets")).map(target => copy target.host)
+}
+
 // ## Leases
 
 // `one` and `two` are machines that are enrolled for "web".
