@@ -76,6 +76,11 @@ Heartbeats is tables.Shared { name = "heartbeat" }
 
 pub fn heartbeats() -> sql.Writable<Heartbeats, sql.Everyone> { Heartbeats.rows() }
 
+pub type Uptime {}
+Uptime is tables.Shared { name = "uptime" }
+
+pub fn uptime() -> sql.Writable<Uptime, sql.Everyone> { Uptime.rows() }
+
 // Waits for any other writer, and keeps the rest out until `tx` ends.
 pub fn lock_targets(edit tx: Tx) -> LockedTargets {
   _ = row.required(tx.one<Int>("select version from {Zone.rows()} for update"))

@@ -137,5 +137,18 @@ pub Migrations is db.Schema {
         insert into heartbeat (machine_id) select id from machine
         """,
     ),
+    // Its one row says when a copy of the server was last up, and when the last outage ended. Until
+    // it's analyzed, Postgres plans each join with it as if it had thousands.
+    db.step(
+      "create_uptime",
+      """
+        create table uptime (
+          is_only boolean primary key default true check (is_only),
+          seen_at timestamptz not null default now(),
+          resumed_at timestamptz not null default now());
+        insert into uptime default values;
+        analyze uptime
+        """,
+    ),
   ]
 }

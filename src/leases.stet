@@ -7,13 +7,14 @@ import server/http { SignedIn }
 import server/row
 import ./access
 import ./target { Lease, Target }
+import ./uptime
 
 type End {}
 pub type Condition {}
 
-// These are for a statement that joins a lease with its machine's heartbeat.
+// These are for a statement that joins a lease with its machine's heartbeat and with `uptime`.
 fn ends_at() -> sql.Fragment<End> {
-  "greatest(started_at, renewed_at) + seconds * interval '1 second'"
+  "greatest(started_at, renewed_at, {uptime.up_since()}) + seconds * interval '1 second'"
 }
 
 pub fn has_run_out() -> sql.Fragment<Condition> { "{ends_at()} <= statement_timestamp()" }
@@ -21,6 +22,7 @@ pub fn has_run_out() -> sql.Fragment<Condition> { "{ends_at()} <= statement_time
 pub fn has_any_run_out() -> Bool {
   count = db.one<Int>("""
     select count(*) from {access.leases()} join {access.heartbeats()} using (machine_id)
+      cross join {access.uptime()}
     where {has_run_out()}
     """)
   row.required(count) > 0
@@ -38,6 +40,7 @@ pub fn held_by(machine_id: Int) -> List<Held> {
     from {access.targets_of(machine_id)}
       left join {access.leases()} using (service, host, port, machine_id)
       left join {access.heartbeats()} using (machine_id)
+      cross join {access.uptime()}
     order by service, host, port
     """)
 }

@@ -28,6 +28,7 @@ import ./operators
 import ./polls
 import ./registry
 import ./renewals
+import ./uptime
 import ./zone
 
 // ## Who writes a target
@@ -73,6 +74,7 @@ claim never uses Db.write except [
   machines.set_key,
   machines.delete,
   admins.next_role,
+  uptime.record,
 ]
 
 // ## Who removes an operator

@@ -97,8 +97,9 @@ fn find_expired(edit tx: Tx, targets: LockedTargets) -> List<Expired> {
     from {targets} live
       join {access.locked_leases(targets)} using (service, host, port, machine_id)
       join {access.heartbeats()} using (machine_id)
+      cross join {access.uptime()}
     where {leases.has_run_out()}
-    limit {max_expired_at_once} for update skip locked
+    limit {max_expired_at_once} for update of live, lease, heartbeat skip locked
     """)
 }
 

@@ -34,7 +34,7 @@ pub fn open_database() -> db.Database { open(max_connections: 5) }
 // connection for 50 ms before it gave up on that, which is too long for hundreds of renewals a
 // second.
 pub fn open_database_for_keys() -> db.Database {
-  var database = open(max_connections: 3)
+  var database = open(max_connections: 4)
   database.lock_timeout = 1ms
   database
 }

@@ -89,8 +89,10 @@ test "a machine from before there were leases has none, and can take one and ren
     _ = register(fleet.one, "web", "a/1")
     kill()
     by_hand("drop function end_leases, add_heartbeat cascade")
-    by_hand("drop table lease, heartbeat")
-    by_hand("delete from st_step where name in ('create_lease', 'create_heartbeat')")
+    by_hand("drop table lease, heartbeat, uptime")
+    by_hand(
+      "delete from st_step where name in ('create_lease', 'create_heartbeat', 'create_uptime')"
+    )
     start([])
 
     expect leases_of(fleet.admin, "one") == ["a"]

@@ -1,0 +1,38 @@
+// Machines can't renew during our own outage, so leases only count from the end of the last one.
+// Each copy of the server keeps recording that it's up, and a gap in those records is an outage.
+import sql
+import server/db
+import server/row
+import ./access
+
+// A gap of 5 seconds has to count. A shorter one could use up a short lease too.
+const longest_gap = 2s
+
+pub type Since {}
+
+// This is for a statement that has the row of `uptime`. It's the present moment during an outage,
+// so nothing expires even before a copy has recorded that one ended.
+pub fn up_since() -> sql.Fragment<Since> {
+  """
+    case when statement_timestamp() - seen_at > {longest_gap} then statement_timestamp()
+      else resumed_at end
+    """
+}
+
+// A lock that shuts out all readers stops renewals as surely as a lost database. So does one that's
+// still waiting to be granted, since readers queue behind it.
+fn are_renewals_shut_out() -> Bool {
+  row.required(db.one<Bool>("""
+    select exists (
+      select from pg_locks join pg_database on pg_database.oid = database
+      where datname = current_database() and mode = 'AccessExclusiveLock' and locktype = 'relation'
+        and relation = any('\{st_key, heartbeat, target, lease, uptime}'::regclass[]))
+    """))
+}
+
+pub fn record() {
+  if are_renewals_shut_out() { return }
+  _ = db.must_change(
+    "update {access.uptime()} set resumed_at = {up_since()}, seen_at = statement_timestamp()"
+  )
+}

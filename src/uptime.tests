@@ -1,0 +1,116 @@
+import sql
+import tasks
+import server/scenarios { becomes_true, kill, set_peer, start, wait }
+import ./scenes { Fleet, hosts_at, lease, leases_of, renew, with_fleet }
+
+with scenarios
+
+type Outage = killed | stopped | database_down | database_silent | readers_shut_out(Sql)
+
+fn Outage.last(self, length: Duration) {
+  match self {
+    :killed | :stopped => {
+      if self is :killed { kill() } else { scenarios.send_sigterm() }
+      wait(length)
+      start([])
+    }
+    :database_down | :database_silent => {
+      set_peer("sql", if self is :database_down { :down } else { :stall })
+      wait(length)
+      set_peer("sql", :ok)
+    }
+    :readers_shut_out(lock) => scenes.leave_open([lock], () => wait(length))
+  }
+}
+
+fn lease_both(fleet: Fleet) {
+  _ = lease(fleet.one, "a/1", 4)
+  expect lease(fleet.two, "b/1", 4).int_at("version") == 2
+}
+
+test "every lease starts afresh after an outage, and then runs out as usual" {
+  set_time_limit(120s)
+  with_fleet(fleet => {
+    lease_both(fleet)
+    outage = each(
+      Outage.killed,
+      :stopped,
+      :database_down,
+      :database_silent,
+      :readers_shut_out("truncate target"),
+      :readers_shut_out("lock table st_key"),
+    )
+
+    outage.last(each(5s, 10s))
+    wait(2s)
+    expect hosts_at(2) == ["a", "b"]
+    for second in 2..7 {
+      expect renew(fleet.one).int_at("targets.size") == 1
+      if second < 4 { expect hosts_at(2) == ["a", "b"] }
+      wait(1s)
+    }
+
+    expect hosts_at(3) == ["a"]
+  })
+}
+
+test "a lease that had run out, but whose target was still there, also starts afresh" {
+  with_fleet(fleet => {
+    lease_both(fleet)
+    scenes.leave_open(["update target set weight = 9"], () => {
+      wait(6s)
+      expect leases_of(fleet.admin, "one") == ["a 0/4"]
+      kill()
+    })
+
+    wait(5s)
+    start([])
+    expect leases_of(fleet.admin, "one") == ["a 4/4"]
+    wait(3500ms)
+    expect hosts_at(2) == ["a", "b"]
+  })
+}
+
+// The lock keeps the server from recording that it's back, so the check for leases comes first.
+test "nothing expires between the end of an outage and its being recorded" {
+  with_fleet(fleet => {
+    lease_both(fleet)
+    kill()
+    wait(10s)
+    scenes.leave_open(["select from uptime for update"], () => {
+      start([])
+      wait(2s)
+      expect hosts_at(2) == ["a", "b"] and leases_of(fleet.admin, "one") == ["a 4/4"]
+    })
+  })
+}
+
+test "nothing expires while the only copy refuses renewals and finishes its last requests" {
+  with_fleet(fleet => {
+    lease_both(fleet)
+    _ = tasks.all(
+      () => fleet.admin.with_slow_body(7s).put("/machines/three", `{"services":["web"]}`),
+      () => {
+        wait(200ms)
+        scenarios.send_sigterm()
+      },
+    )
+
+    expect becomes_true(10s, () => not scenarios.program_is_running())
+    start([])
+    wait(2s)
+    expect hosts_at(2) == ["a", "b"]
+  })
+}
+
+test "nothing expires early when the clock jumps forward" {
+  with_fleet(fleet => {
+    lease_both(fleet)
+    scenarios.move_clock(1h)
+    wait(3500ms)
+    expect hosts_at(2) == ["a", "b"]
+    _ = renew(fleet.one)
+    wait(2500ms)
+    expect hosts_at(3) == ["a"]
+  })
+}
