@@ -3,6 +3,7 @@
 import error
 import json { Json }
 import sql { Row }
+import tasks
 import server/db { Tx }
 import server/http { Attempt, SignedIn }
 import server/row
@@ -82,25 +83,29 @@ fn delete_of_machine(edit tx: Tx, targets: LockedTargets, machine_id: Int, kept:
 
 data Expired is Row { service: Text, host: Text, port: Int, machine: Text }
 
-// This keeps the transaction short, even if the whole zone runs out together.
-const max_expired_at_once = 5_000
+// The whole zone fits in this if its names are of a usual length. Each batch searches all the
+// leases, so smaller ones would be slow, and deleting one takes about ten times its size in memory.
+const max_expired_bytes = 16 << 20
 
 // This locks each machine's heartbeat and looks at it again, so a renewal either saves a target or
 // finds it gone. Those renewals then wait for the commit, so from here on `tx` must wait for
 // nothing. That's why it first takes the locks that a delete needs, and leaves locked rows for a
 // later round.
-fn find_expired(edit tx: Tx, targets: LockedTargets) -> List<Expired> {
+fn find_expired(edit tx: Tx, targets: LockedTargets) -> (List<Expired>, Bool) {
   access.lock_for_delete(edit tx, targets)
-  tx.all<Expired>("""
-    select service, host, port,
-      (select owner.name from {access.owners(targets)} owner where owner.id = live.machine_id) as machine
-    from {targets} live
-      join {access.locked_leases(targets)} using (service, host, port, machine_id)
-      join {access.heartbeats()} using (machine_id)
-      cross join {access.uptime()}
-    where {leases.has_run_out()}
-    limit {max_expired_at_once} for update of live, lease, heartbeat skip locked
-    """)
+  tx.all_up_to_bytes<Expired>(
+    """
+      select service, host, port, owner.name as machine
+      from {targets} live
+        join {access.locked_leases(targets)} using (service, host, port, machine_id)
+        join {access.heartbeats()} using (machine_id)
+        join {access.owners(targets)} owner on owner.id = machine_id
+        cross join {access.uptime()}
+      where {leases.has_run_out()}
+      for update of live, lease, heartbeat skip locked
+      """,
+    max_expired_bytes,
+  )
 }
 
 fn delete_expired(edit tx: Tx, targets: LockedTargets, expired: [Expired]) {
@@ -216,26 +221,26 @@ pub fn deregister_machine(caller: SignedIn<Text>, edit tx: Tx, machine_id: Int, 
   delete_of_machine(edit tx, targets, machine_id, kept)
 }
 
-// Returns how many it deregistered.
-fn deregister_some_expired() -> Int {
-  db.transaction(tx => {
+// Returns whether there were more than it had room for.
+fn deregister_some_expired() -> Bool {
+  (removed, has_more) = db.transaction(tx => {
     targets = access.lock_targets(edit tx)
-    expired = find_expired(edit tx, targets)
+    (expired, is_partial) = find_expired(edit tx, targets)
 
     // A renewal or another copy may have come first, and even an empty delete makes a version.
     if not expired.is_empty() { delete_expired(edit tx, targets, expired) }
-
-    for Expired { service, host, port, machine } in expired {
-      tx.log_after_commit(
-        "lease expired: service {service} host {host} port {port} machine {machine}"
-      )
-    }
-
-    expired.size
+    (expired, is_partial)
   })
+
+  for Expired { service, host, port, machine } in removed {
+    Log.line("lease expired: service {service} host {host} port {port} machine {machine}")
+    _ = tasks.yield_now()  // There may be a line for every target in the zone.
+  }
+
+  has_more
 }
 
 // Deregisters the targets whose leases have run out.
 pub fn deregister_expired() {
-  while deregister_some_expired() >= max_expired_at_once {}
+  while deregister_some_expired() {}
 }

@@ -69,6 +69,12 @@ class Server:
         self.call("PUT", f"/machines/{name}", {"services": services}, token, 204)
         return self.call("POST", f"/machines/{name}/key", {"password": PASSWORD}, token, 201)["key"]
 
+    def expiries(self):
+        """Returns what this server has logged of each expiry."""
+        with open(self.log_path) as log:
+            parts = [line.rstrip().partition("lease expired: ")[2] for line in log]
+        return [part for part in parts if part]
+
     def cpu_ticks(self):
         """Returns the CPU time that this server has used, in the kernel and outside it."""
         with open(f"/proc/{self.pid}/stat") as stat:
