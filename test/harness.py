@@ -4,7 +4,9 @@ import http.client
 import json
 import os
 import subprocess
+import threading
 import time
+from concurrent.futures import ThreadPoolExecutor
 
 PASSWORD = "the admin's password for tests"
 PSQL = ["psql", "-qAtX", "-v", "ON_ERROR_STOP=1", os.environ["DATABASE_URL"]]
@@ -69,6 +71,20 @@ class Server:
         self.call("PUT", f"/machines/{name}", {"services": services}, token, 204)
         return self.call("POST", f"/machines/{name}/key", {"password": PASSWORD}, token, 201)["key"]
 
+    def register(self, key, host, lease=None):
+        """Registers port 1 of `host` for the service web, and returns the version."""
+        body = {"priority": 0, "weight": 1, "lease": lease}
+        return self.call("PUT", f"/services/web/targets/{host}/1", body, key)["version"]
+
+    def renew(self, key):
+        """Returns the hosts that the machine still has."""
+        return [target["host"] for target in self.call("POST", "/renew", token=key)["targets"]]
+
+    def listed(self):
+        """Returns the listing's version and hosts."""
+        listing = self.call("GET", "/zone")
+        return listing["version"], [target["host"] for target in listing["targets"]]
+
     def expiries(self):
         """Returns what this server has logged of each expiry."""
         with open(self.log_path) as log:
@@ -106,3 +122,34 @@ def running(port_offset=0, **extra):
     finally:
         process.terminate()
         process.wait()
+
+
+def sleep_until(moment):
+    time.sleep(max(0, moment - time.monotonic()))
+
+
+@contextlib.contextmanager
+def every_second(action):
+    """Repeats `action` in a thread, and passes on any failure at the end."""
+    stop = threading.Event()
+
+    def repeat():
+        due = time.monotonic()
+        while not stop.wait(max(0, due - time.monotonic())):
+            action()
+            due += 1
+
+    with ThreadPoolExecutor(1) as pool:
+        repeating = pool.submit(repeat)
+        try:
+            yield
+        finally:
+            stop.set()
+        repeating.result()
+
+
+def within_a_second(call, *args, **options):
+    began = time.monotonic()
+    answer = call(*args, **options)
+    assert time.monotonic() - began < 1, (args, time.monotonic() - began)
+    return answer
