@@ -175,3 +175,27 @@ test "an expiry that has waited for over a minute still follows at once" {
     expect hosts_at(2) == []
   })
 }
+
+// ## Failures
+
+test "whatever fails, a renewal that shows a target has saved it, and it later expires just once" {
+  set_time_limit(5m)
+  with_fleet(fleet => {
+    since = checkpoint()
+    _ = lease(fleet.one, "a/1", 4)
+    wait(4s)
+    sent_at = Clock.now()
+    reply = simulate(() => renew(fleet.one))
+
+    expect scenarios.becomes_true(
+      1m,
+      () => listing().end is :status(200) and resolve("web") is none,
+    )
+    if reply.end is :status(200) and reply.int_at("targets.size") == 1 {
+      expect Clock.now() >= sent_at + 4s
+    }
+
+    wait(2s)
+    expect hosts_at(2) == [] and expiries(since).size <= 1
+  })
+}

@@ -1,5 +1,6 @@
 // Runs generated requests on both the server and a plain list, and compares them after each one.
 // Then it retries them all. There are few names, so that requests often meet on the same target.
+// Time passes between some of them.
 import json { Json }
 import server/scenarios { Reply, TestClient, anonymous }
 import ./scenes { with_server }
@@ -14,18 +15,30 @@ type Small = Int where 0 <= it <= 1
 
 data Place { service: Service, host: Host, port: Small }
 
+table Length | seconds: Int {
+  short      | 8
+  long       | 13
+}
+
 type Step =
   | register(Caller, Place, priority: Small, weight: Small)
+  | lease(Caller, Place, Length)  // registers it with priority 0 and weight 1
+  | renew(Caller)
   | deregister(Caller, Place)
   | enroll(Machine, only: Service?)
   | rekey(Machine)
   | replace(Machine)  // removes it, and enrolls another of the same name
 
-type Steps = List<Step> where it.size <= 24
+type Event = request(Step) | wait | outage
+type Events = List<Event> where it.size <= 24
 
-// ## The model, from SPEC.md and NOTES.md
+// ## The model, from SPEC.md, NOTES.md and README.md
 
-data Entry { place: Place, priority: Int, weight: Int, owner: Caller }
+data Lease { seconds: Int, began: Moment }
+
+fn Lease.end(self) -> Moment { @began + Duration.from_seconds(@seconds) }
+
+data Entry { place: Place, priority: Int, weight: Int, owner: Caller, lease: Lease? = none }
 
 // `only` has the one service of each machine that isn't enrolled for both.
 data Model { entries: List<Entry> = [], version: Int = 0, only: List<Service?> = [none, none] }
@@ -37,6 +50,7 @@ fn Model.remove_where(edit self, is_lost: fn(Entry) -> Bool) {
 
 fn Model.register(edit self, new: Entry) -> Int {
   if new.owner is :stranger { return 401 }
+  if new.owner is :operator and new.lease is not none { return 400 }
   if new.owner is :machine(machine) and @only[Int(machine)] is some(service) {
     if service != new.place.service { return 403 }
   }
@@ -48,10 +62,29 @@ fn Model.register(edit self, new: Entry) -> Int {
   }
 
   if new.owner != :operator and new.owner != @entries[at].owner { return 403 }
-  changed = Entry { ..new, owner: @entries[at].owner }
+  changed = Entry { ..new, owner: @entries[at].owner, lease: @entries[at].lease }
   if changed != @entries[at] { @version += 1 }
   @entries[at] = changed
+  if new.owner != :operator { @entries[at].lease = new.lease }
   200
+}
+
+fn Model.start_afresh(edit self, is_chosen: fn(Entry) -> Bool) {
+  for edit entry in @entries {
+    if is_chosen(entry) and edit entry.lease is some(lease) { lease.began = Clock.now() }
+  }
+}
+
+// Returns how many targets expired.
+fn Model.expire(edit self) -> Int {
+  before = @entries.size
+  @remove_where(entry => entry.lease is some(lease) and lease.end() <= Clock.now())
+  before - @entries.size
+}
+
+// A target may stay for 2 seconds after its lease, and a step with its checks takes less than that.
+fn Model.is_uncertain(self) -> Bool {
+  @entries.any(entry => entry.lease is some(lease) and (lease.end() - Clock.now()).abs() <= 2s)
 }
 
 fn Model.deregister(edit self, caller: Caller, place: Place) -> Int {
@@ -66,6 +99,18 @@ fn Model.deregister(edit self, caller: Caller, place: Place) -> Int {
 fn Model.apply(edit self, step: Step) -> Int {
   match step {
     :register(owner, place, priority, weight) => @register(Entry { place, priority, weight, owner })
+    :lease(owner, place, length) => @register(Entry {
+      place,
+      priority: 0,
+      weight: 1,
+      owner,
+      lease: Lease { seconds: length.seconds, began: Clock.now() },
+    })
+    :renew(:operator | :stranger) => 401
+    :renew(machine) => {
+      @start_afresh(entry => entry.owner == machine)
+      200
+    }
     :deregister(caller, place) => @deregister(caller, place)
     :enroll(machine, only) => {
       @only[Int(machine)] = only
@@ -98,6 +143,23 @@ fn Model.shown(self) -> List<Shown> {
     .sorted_by(shown => (shown.service[..], shown.host[..], shown.port))
 }
 
+data Held { service: Text, host: Text, port: Int, lease: Int?, seconds_left: Int? }
+Held is Json
+
+// Returns a machine's targets in the listing's order.
+fn Model.held_by(self, machine: Caller) -> List<Held> {
+  @entries
+    .filter(entry => entry.owner == machine)
+    .map(entry => Held {
+      service: entry.place.service.name,
+      host: entry.place.host.name,
+      port: 80 + entry.place.port,
+      lease: entry.lease?.seconds,
+      seconds_left: entry.lease.map(lease => (lease.end() - Clock.now()).seconds()),
+    })
+    .sorted_by(held => (held.service[..], held.host[..], held.port))
+}
+
 // ## The server
 
 data Clients { admin: TestClient, machines: List<TestClient> }
@@ -115,7 +177,11 @@ fn Clients.of(self, caller: Caller) -> TestClient {
 }
 
 fn Step.caller(self) -> Caller {
-  if self is :register(caller, _, _, _) | :deregister(caller, _) { caller } else { :operator }
+  match self {
+    :register(caller, _, _, _) | :lease(caller, _, _) | :renew(caller) | :deregister(caller, _) =>
+      caller
+    :enroll(_, _) | :rekey(_) | :replace(_) => :operator
+  }
 }
 
 fn Place.target(self) -> Text { "{@host.name}/{80 + @port}" }
@@ -126,6 +192,9 @@ fn Clients.send(self, step: Step, idempotency_key: Str) -> Reply {
   match step {
     :register(_, place, priority, weight) =>
       scenes.register(client, place.service.name, place.target(), priority, weight)
+    :lease(_, place, length) =>
+      scenes.lease(client, place.target(), length.seconds, place.service.name)
+    :renew(_) => scenes.renew(client)
     :deregister(_, place) => scenes.deregister(client, place.service.name, place.target())
     :enroll(machine, some(only)) => scenes.enroll(client, machine.name, [only.name])
     :enroll(machine, none) => scenes.enroll(client, machine.name, ["web", "mail"])
@@ -134,7 +203,28 @@ fn Clients.send(self, step: Step, idempotency_key: Str) -> Reply {
   }
 }
 
-fn compare(model: Model) {
+fn held_in(reply: Reply) -> List<Held> { json.decode<List<Held>>(reply.json_at("targets")) }
+
+fn without_time(targets: [Held]) -> List<Held> {
+  targets.map(held => Held { ..copy held, seconds_left: none })
+}
+
+fn compare_leases(admin: TestClient, model: Model) {
+  for machine in Machine.all {
+    shown = held_in(admin.get("/machines/{machine.name}/targets"))
+    expected = model.held_by(:machine(machine))
+    expect without_time(shown) == without_time(expected)
+
+    // The model rounds down, and only knows when a lease began to within a request's time.
+    for at, held in expected {
+      left = held.seconds_left else continue
+      expect shown[at].seconds_left is some(seconds) and left <= seconds <= left + 2
+    }
+  }
+}
+
+fn compare(admin: TestClient, model: Model) {
+  compare_leases(admin, model)
   listing = scenes.listing()
   expect listing.int_at("version") == model.version
   expect listing.json_at("targets") == json.encode(model.shown())
@@ -168,16 +258,48 @@ fn retry(clients: Clients, first: Sent, model: Model) {
   expect scenes.listing().int_at("version") == model.version
 }
 
-fn play(steps: [Step]) {
+// Waits until it's certain which targets are left.
+fn catch_up(edit model: Model) {
+  while model.is_uncertain() { scenarios.wait(500ms) }
+
+  // Targets that expire together may share a version, or each make one.
+  before = model.version
+  expired = model.expire()
+  version = scenes.listing().int_at("version")
+  expect model.version <= version <= before + expired
+  model.version = version
+}
+
+fn play_events(events: [Event]) {
   with_server(() => {
     admin = scenes.log_in("admin")
     var clients = Clients { admin, machines: Machine.all.map(each => add_machine(admin, each)) }
     var model = Model {}, history = List<Sent>()
-    for at, step in steps {
+    for at, event in events {
+      if event is :wait { scenarios.wait(5s) }
+      catch_up(edit model)
+      if event is :outage {
+        scenarios.kill()
+        scenarios.wait(5s)
+        scenarios.start([])
+        model.start_afresh(_ => true)
+      }
+
+      :request(step) = event else {
+        compare(admin, model)
+        continue
+      }
+
       idempotency_key = "step-{at}"
       reply = clients.send(step, idempotency_key)
       expect reply.status() == model.apply(step)
-      if reply.status() == 200 { expect reply.int_at("version") == model.version }
+      if reply.status() == 200 {
+        if step is :renew(machine) {
+          expect held_in(reply) == without_time(model.held_by(machine))
+        } else {
+          expect reply.int_at("version") == model.version
+        }
+      }
 
       match step {
         :rekey(machine) => clients.machines[Int(machine)] = scenes.as_machine(machine.name, reply)
@@ -190,18 +312,40 @@ fn play(steps: [Step]) {
         else => {}
       }
 
-      compare(model)
-      history.push(Sent { step, idempotency_key, reply })
+      compare(admin, model)
+      if step is not :renew(_) { history.push(Sent { step, idempotency_key, reply }) }
     }
 
-    for first in history { retry(clients, first, model) }
-    compare(model)
+    for first in history {
+      catch_up(edit model)
+      retry(clients, first, model)
+    }
+
+    catch_up(edit model)
+    compare(admin, model)
   })
 }
 
-test "the server agrees with a plain list" (steps: Steps) {
+fn play(steps: [Step]) { play_events(steps.map(step => Event.request(step))) }
+
+test "the server agrees with a plain list" (events: Events) {
   set_time_limit(120s)
-  play(steps)
+  play_events(events)
+}
+
+// Few generated runs would reach a running lease, so these all begin with three.
+test "the server agrees with a plain list while leases are running" (events: Events) {
+  set_time_limit(120s)
+  (first, second, place) =
+    (Caller.machine(:first), Caller.machine(:second), Place { service: :web, host: :a, port: 0 })
+  leased: List<Event> = [
+    :request(:lease(first, place, :short)),
+    :request(:lease(first, Place { ..place, service: :mail }, :long)),
+    :request(:lease(second, Place { ..place, host: :b }, :short)),
+    :wait,
+  ]
+
+  play_events(leased + events + [Event.wait])
 }
 
 // Each of the other targets differs from the first in just one part of its key.

@@ -168,10 +168,10 @@ pub fn with_fleet(scene: fn(Fleet)) {
   })
 }
 
-// Registers a target of "web" with a lease.
-pub fn lease(client: TestClient, target: Str, seconds: Int) -> Reply {
+// Registers a target with a lease.
+pub fn lease(client: TestClient, target: Str, seconds: Int, service: Str = "web") -> Reply {
   body = json.object().put("priority", 0).put("weight", 1).put("lease", seconds).finish()
-  client.put("/services/web/targets/{target}", body)
+  client.put("/services/{service}/targets/{target}", body)
 }
 
 pub fn renew(client: TestClient) -> Reply { client.post("/renew", "") }
