@@ -54,6 +54,17 @@ fn record_heartbeat(machine_id: Int) {
 // Starts all of a machine's leases afresh, and returns its targets. It doesn't hold the caller's
 // key as other writes do, since it would then wait behind any change that has locked that.
 pub fn renew(caller: SignedIn<Text>) -> List<Held> {
+  // It only renews for the machine whose key was used.
+  claim before record_heartbeat(id) {
+    any api_keys_sql.device_of(_) returned device { device.to_int() == id }
+  }
+
+  // The targets are read after the heartbeat is saved, so it has saved every one that it returns.
+  claim before held_by(id) { record_heartbeat(id) returned _ }
+  claim if succeeds {
+    any held_by(_) returned held { held == result }
+  }
+
   machine_id = api_keys_sql.device_of(caller).to_int() else panic("a device is a machine's id")
   db.skip_caller_check(() => record_heartbeat(machine_id)) catch error.Error { status: 404, .. } {
     fail error.new(401, "This machine has been removed.", code: "removed")

@@ -60,7 +60,29 @@ claim before registry.delete_of_machine(_, _, _, _) inside db.change {
   access.lock_targets_as returned (:operator, _)
 }
 
-// No other statement writes. Those for machines and admins can't reach the targets (package.stet).
+// The server itself only deletes targets that it has just found to be expired, with the zone
+// locked. It never sends an empty delete, which would make a version.
+claim before registry.delete_expired(_, _, expired) inside db.transaction {
+  not expired.is_empty()
+    and access.lock_targets returned _
+    and any registry.find_expired(_, _) returned (found, _) { found == expired }
+}
+
+// A lease is only set or removed by the machine that owns the target, or has just added it.
+claim before registry.set_lease(_, _, key, owner, _) inside db.change {
+  any access.lock_targets_as(_, _) returned (:machine(id, _), _) {
+    owner == id
+      and (registry.insert(_, _, key, _, some(id)) returned _
+        or any registry.find(_, _, found) returned some(stored) {
+          found == key and stored.machine_id == id
+        })
+  }
+}
+
+// Nothing but a renewal writes a heartbeat.
+claim never uses leases.record_heartbeat except [renewals.Recorder.renew]
+
+// No other statement writes. Those outside the registry can't change the targets (package.stet).
 claim never uses Db.write except [
   registry.insert,
   registry.update,
@@ -105,6 +127,10 @@ claim before members.log_in_by_name(_, _) inside slots.try_run { true }
 claim before members.new_password(_, _, _, _, _, _) inside slots.try_run { true }
 claim before members.confirm_caller(_, _, _, _) inside slots.try_run { true }
 claim before members.hash_password(_, _) inside slots.try_run { true }
+
+// So does a renewal, both as it signs in and after that.
+claim before renewals.machine_with_key(_) inside slots.try_run { true }
+claim before renewals.Heartbeats.renew(_) inside slots.try_run { true }
 
 // ## The server
 

@@ -168,6 +168,16 @@ fn put(
       or any find(_, _, found) returned some(stored) { found == key and stored.ranking == ranking }
   }
 
+  // A machine's is also only confirmed once its lease has been started afresh, or removed.
+  claim if succeeds {
+    any access.lock_targets_as(_, _) returned (actor, _) {
+      match actor {
+        :operator => lease is none
+        :machine(id, _) => set_lease(_, _, key, id, lease) returned _
+      }
+    }
+  }
+
   (actor, targets) = access.lock_targets_as(caller, edit tx)
   rights.check_lease(actor, lease)
   rights.check_service(actor, key.service)

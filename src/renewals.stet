@@ -5,7 +5,7 @@ import format { Flat }
 import json { Json }
 import server/api_keys_sql
 import server/auth
-import server/db
+import server/db { Db }
 import server/http { SignedIn }
 import server/members_sql
 import server/slots
@@ -49,6 +49,8 @@ pub data Recorder {}
 
 pub Recorder is Heartbeats {
   fn renew(self, caller: SignedIn<Text>) -> Heartbeats.renew {
+    claim if result is :ok(held) { leases.renew returned held }
+
     :ok(leases.renew(caller) catch e { return :failed(e) })
   }
 }
@@ -69,12 +71,12 @@ fn leave_room_for_polls<R>(step: fn() -> R fails error.Error) -> R {
 
 pub fn is_renewal(request: http.SignInRequest) -> Bool { request.without_body().path == "/renew" }
 
+fn machine_with_key(request: http.SignInRequest) -> auth.SignIn<Text> {
+  api_keys_sql.by_api_key(request.bearer(), members_sql.account_of)
+}
+
 pub fn sign_in(request: http.SignInRequest) -> auth.SignIn<Text> {
-  leave_room_for_polls(
-    () => api_keys_sql.by_api_key(request.bearer(), members_sql.account_of)
-  ) catch e {
-    :failed(e)
-  }
+  leave_room_for_polls(() => machine_with_key(request)) catch e { :failed(e) }
 }
 
 // ## Renewing
@@ -84,6 +86,10 @@ Renewed is Json { writes_null = true }
 data RenewedList is Json { targets: List<Renewed> }
 
 fn serve_renewal(caller: SignedIn<Text>) -> RenewedList {
+  // It writes nothing but a heartbeat, and only over the connections that are kept for leases.
+  claim never uses Db.write except [leases.record_heartbeat]
+  claim never uses Db except [Recorder.renew]
+
   targets = match take leave_room_for_polls(() => Heartbeats.renew(caller)) {
     :ok(targets) => targets
     :failed(e) => fail e
