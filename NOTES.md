@@ -43,3 +43,5 @@
 - An operator may send `"lease": null`. Like leaving it out, that leaves a machine's lease running.
 - `POST /renew` ignores an `Idempotency-Key`, so each one renews.
 - A copy that has been told to stop no longer counts as running, even while its last requests finish.
+- A renewal checks its key just before it writes, but doesn't hold it. So one that overlaps the issuing of
+  a new key may still count.

@@ -2,7 +2,8 @@
 
 An HTTP service on Postgres. Operators and machines register targets for a service. A client asks
 which to use, and gets a weighted random choice from the lowest-numbered priority tier. Resolvers poll
-the listing of the whole zone, which is compressed once for each change.
+the listing of the whole zone, which is compressed once for each change. A machine can give its targets a
+lease, so that they expire if it crashes.
 
 ## Run it
     stet build
@@ -27,10 +28,10 @@ the names that it answers to. In another shell:
     api /zone --compressed
     api /services/web/targets/10.0.0.5/443 -X DELETE --oauth2-bearer $key
 
-Each copy opens up to `SQL_POOL` connections to Postgres (16 unless you set it), and 4 more that are
-kept for polls of the listing. Postgres's `max_connections` has to allow for all of them. A poll is
-answered from what's committed, however many changes are unfinished or waiting. Only a lock that shuts
-out all readers, as a `truncate` does, can delay it.
+Each copy opens up to `SQL_POOL` connections to Postgres (16 unless you set it), 4 more that are kept
+for polls of the listing, and 9 for leases. Postgres's `max_connections` has to allow for all of them. A
+poll is answered from what's committed, however many changes are unfinished or waiting. Only a lock that
+shuts out all readers, as a `truncate` does, can delay it.
 
 A change gets 503 if it waits for more than 30 seconds (60 with a password), or if too many are waiting.
 There's room for about five for each MiB of the memory limit, and two of those may have a password.
@@ -38,6 +39,41 @@ There's room for about five for each MiB of the memory limit, and two of those m
 Downloads of the listing may add up to a quarter of the memory limit, and more than that get 503. So
 allow four times its size for each resolver that downloads it at once. At 100,000 targets it's 2 to 4 MB
 in gzip.
+
+## Leases
+A target with a `lease` lasts for that many seconds after its machine last registered or renewed it. The
+server then deregisters it within 2 seconds, and logs `lease expired: service … host … port … machine …`.
+One renewal covers all of a machine's targets, and its reply shows which of them are left. So a machine
+registers, renews, and registers again whatever it has lost:
+
+    targets='web/targets/10.0.0.5/443 web/targets/10.0.0.5/8443'
+    register() {
+      api /services/$1 -X PUT -m 30 --oauth2-bearer $key -d '{"priority":10,"weight":5,"lease":30}' &
+    }
+
+    for target in $targets; do register $target; done
+    while sleep 10; do
+      reply=$(api /renew -X POST -f -m 5 --oauth2-bearer $key) || continue
+      held=$(jq -r '.targets[] | "\(.service)/targets/\(.host)/\(.port)"' <<< "$reply")
+      for target in $targets; do grep -qxF $target <<< "$held" || register $target; done
+    done
+
+It registers in the background, since a registration may wait behind other changes, and renewals have to
+go on meanwhile. If you send an `Idempotency-Key`, use a new one to register again, or that's only a retry.
+
+**To choose a length,** decide how long clients may be sent to a crashed machine. That's its lease, plus 2
+seconds, plus the time between a resolver's polls. Renew every third of the lease, so that one lost
+renewal costs nothing. Make the other two thirds longer than any pause or network fault that a healthy
+machine should outlast, and at least 5 seconds, since a shorter outage of ours may not be made up for.
+30 seconds suits most. Shorter leases also mean more renewals: a copy handles 500 a second with room to
+spare, and logs an audit line for each.
+
+After 5 seconds in which no copy was running and able to reach the database, every lease starts afresh. A
+gap of over 2 seconds does that too. An expiry waits behind an unfinished change, and until it's done, a
+renewal still saves the target. Renewals don't wait for changes.
+
+Upgrade every copy before machines send leases, since an older build refuses them and can't renew. A
+database role that deletes or moves targets by hand needs `select` and `delete` on the table `lease`.
 
 ## Replace an admin
 An admin may remove ordinary operators and earlier admins, but not themselves or a later admin. To shut
@@ -60,8 +96,10 @@ another, and any admin who's added now may remove them all.
 | anyone | `GET /services/:service/resolve` | One target, or 404 if the service has none |
 | anyone | `GET /services/:service/targets` | All of the service's targets |
 | anyone | `GET /zone` | `{version, targets}`. Send its `ETag` as `If-None-Match` to get 304 until it changes |
-| machine, operator | `PUT /services/:service/targets/:host/:port` `{priority, weight}` | Registers or changes a target, and returns the zone's `version` |
+| machine, operator | `PUT /services/:service/targets/:host/:port` `{priority, weight, lease}` | Registers or changes a target, and returns the zone's `version`. Only a machine may send a `lease`, and leaving it out removes one |
 | machine, operator | `DELETE /services/:service/targets/:host/:port` | Deregisters it, and returns the `version` |
+| machine | `POST /renew` | Starts all of its leases afresh, and returns its `targets`, each with its `lease` or `null` |
+| operator | `GET /machines/:name/targets` | The same reply, with each target's `seconds_left`. It renews nothing |
 | operator | `PUT /machines/:name` `{services}` | Enrolls a machine. Its targets in any other service are deregistered |
 | operator | `POST /machines/:name/key` `{password}` | Issues its `key`, and ends the last one |
 | operator | `GET /machines`, `DELETE /machines/:name` | Lists machines, or removes one with its key and targets |
@@ -71,7 +109,7 @@ another, and any admin who's added now may remove them all.
 | anyone | `GET /healthz` | 200 while the server is up |
 
 A service is a DNS name, and a host is a DNS name or an IP address. Priorities and weights are 0 to
-65,535.
+65,535, and a lease is 2 to 86,400 seconds.
 
 Send an `Idempotency-Key` with a `PUT` or a `DELETE`, so that a late retry of it can't undo a newer one.
 For a day, a retry gets the first answer. That includes a 403, a 404 or a 409, so use a new key to try
@@ -80,9 +118,17 @@ again after one of those.
 ## Limits
 - **Reads are public.** Anyone who can reach the server can see every host and port.
 - **Any operator may change any target.** Nobody owns a service.
-- **A target is live until it's deregistered.** There's no health check or expiry. Clients are sent to a
-  crashed machine until it deregisters or an operator removes its target, and until then a new machine
+- **A target with no lease is live until it's deregistered.** There's no health check. Clients are sent
+  to a crashed machine until its target expires or an operator removes it, and until then a new machine
   at its address gets 403 for that target.
+- **Only our own outage is made up for.** If machines can't reach a copy that can reach the database,
+  their targets expire.
+- **The largest expiries are late.** On four cores, 100,000 targets that run out at once are gone in just
+  under 2 seconds. If all have the longest names, it takes 5 to 10.
+- **A renewal can wait for the commit of its own machine's expiry,** to learn what it has lost. That's
+  milliseconds, or about a second in the largest expiries. A lock that's taken by hand on the table
+  `heartbeat` also holds renewals up. Once they fill their share of the slots, more get 503.
+- **An expiry isn't logged** if its copy crashes or loses the database just as it commits.
 - **A machine is trusted within its services.** It can take all of their traffic by registering any host
   at priority 0, and its next registration undoes a weight that an operator gave its target.
 - **Retries are only promised for `PUT` and `DELETE`.** A refused `POST` isn't remembered, so a late
@@ -119,7 +165,7 @@ names that are nearly alike.
   the cache what it built.
 - A poll only reaches the database through the reader in src/polls.stet.
 - The calls that log in, or that confirm, change or hash a request's password, all run under a limit on
-  how many may at once.
+  how many may at once. So do renewals.
 
 **Only tested**
 - That a snapshot's targets are those of its version, and that each write makes a new version. Tests
@@ -133,8 +179,8 @@ names that are nearly alike.
 
 ### Rights (6)
 **Proved,** for every route, including any that's added later
-- A target is only changed or deleted by an operator, or by the machine that its row names as its
-  owner. The caller and the row are read in the transaction that writes, which has locked the zone.
+- Apart from expiry, a target is only changed or deleted by an operator, or by the machine that its row
+  names as its owner. The caller and the row are read in the transaction that writes, which has locked the zone.
 - A new target is stored with the machine that adds it as its owner, or with none if an operator does.
   A machine only adds one to a service that it's enrolled for.
 - Only an operator clears a machine's targets, and whoever signs in with a key never counts as one.
@@ -167,8 +213,30 @@ limits to lower roles.
 and removals are compared with a plain list. Other tests have admins remove each other at once, and
 start several copies of the server with new admins at once.
 
+### Leases (10 to 13)
+**Proved**
+- A target's lease is only set or removed by the machine that owns it. A machine's registration is only
+  accepted once the lease that it gave, or the lack of one, has been sent. An operator's never has one.
+- A renewal's handler sends just one statement that writes, which is for the heartbeat of the machine whose
+  key signed in. Nothing else sends that one. The targets are read after it has succeeded.
+- An expiry only deletes what the search for expired targets returned, in the same transaction and with
+  the zone locked. It sends no delete if that found nothing.
+- `seconds_left` is the time that the database gave, rounded up and never below 0.
+
+**Only tested**
+- That the search finds just the leases that have run out, and so that nothing expires early or late, and
+  that a heartbeat makes no version. Generated registrations, renewals, waits and outages are compared
+  with a plain list. A script has machines renew just as two copies expire their targets.
+- That leases start afresh after an outage: a crash, a shutdown, a lost or silent database, or a lock
+  that shuts out readers. A script checks that restarting one of two copies isn't one.
+- That renewals don't wait behind any kind of change, and hold up neither polls nor resolutions.
+- That each expiry is logged once, and that a target which is written by hand has no lease.
+
+No test gives copies different clocks. The statements take every time from the database.
+
 ### The rest
 The spelling of names, the limits, and the largest zone that they allow are only tested. Postgres checks
 at each write that a target's key is unique, its numbers are in range and its machine exists.
 
-The scripts in test/ need Linux, python3 and psql.
+The scripts in test/ need Linux, python3 and psql. The gate doesn't run slow/fleet.py, which has 500
+machines renew each second in a zone of 90,000 targets.
