@@ -126,8 +126,9 @@ again after one of those.
 - **The largest expiries are late.** On four cores, 100,000 targets that run out at once are gone in just
   under 2 seconds. If all have the longest names, it takes 5 to 10.
 - **A renewal can wait for the commit of its own machine's expiry,** to learn what it has lost. That's
-  milliseconds, or about a second in the largest expiries. A lock that's taken by hand on the table
-  `heartbeat` also holds renewals up. Once they fill their share of the slots, more get 503.
+  milliseconds, or about a second in the largest expiries, and a few such renewals at once delay the rest.
+  So does a lock that's taken by hand on the table `heartbeat`. Once waiting renewals fill their share of
+  the slots, more get 503.
 - **An expiry isn't logged** if its copy crashes or loses the database just as it commits.
 - **A machine is trusted within its services.** It can take all of their traffic by registering any host
   at priority 0, and its next registration undoes a weight that an operator gave its target.
@@ -221,7 +222,7 @@ start several copies of the server with new admins at once.
   key signed in. Nothing else sends that one. The targets are read after it has succeeded.
 - An expiry only deletes what the search for expired targets returned, in the same transaction and with
   the zone locked. It sends no delete if that found nothing.
-- `seconds_left` is the time that the database gave, rounded up and never below 0.
+- The function that works out `seconds_left` rounds up, and never goes below 0.
 
 **Only tested**
 - That the search finds just the leases that have run out, and so that nothing expires early or late, and
