@@ -1,5 +1,6 @@
 """Starts and calls the built server, for the scripts beside this file."""
 import contextlib
+import fcntl
 import http.client
 import json
 import os
@@ -10,6 +11,15 @@ from concurrent.futures import ThreadPoolExecutor
 
 PASSWORD = "the admin's password for tests"
 PSQL = ["psql", "-qAtX", "-v", "ON_ERROR_STOP=1", os.environ["DATABASE_URL"]]
+
+# The scripts run side by side, and each holds this until it ends.
+TURN = open(__file__)
+fcntl.flock(TURN, fcntl.LOCK_SH)
+
+
+def run_alone():
+    """Waits until no other script is running, and keeps them from starting."""
+    fcntl.flock(TURN, fcntl.LOCK_EX)
 
 
 def run_sql(statement):

@@ -4,7 +4,7 @@ import json
 import time
 from concurrent.futures import ThreadPoolExecutor
 
-from harness import PASSWORD, left_open, running
+from harness import PASSWORD, left_open, run_alone, running
 
 MEMORY = "128M"  # This allows 384 polls and requests with a password at once.
 LOGINS = 600
@@ -17,13 +17,17 @@ def log_in(server):
     return response.status
 
 
+# The library refuses logins that it has no time to hash, so this can't share the processors.
+run_alone()
+
 with running(STET_MEMORY=MEMORY) as server, ThreadPoolExecutor(LOGINS + WRITERS + 1) as pool:
-    admin = server.log_in()
+    # The logins would end an admin's session, since each member only has so many.
+    key = server.add_machine(server.log_in(), "box", ["web"])
     ranking = {"priority": 0, "weight": 1}
     with left_open("update target set weight = 9"):
         # These take every connection that a login could be saved on.
         paths = [f"/services/web/targets/box-{n}/1" for n in range(WRITERS)]
-        changes = [pool.submit(server.call, "PUT", path, ranking, admin) for path in paths]
+        changes = [pool.submit(server.call, "PUT", path, ranking, key) for path in paths]
 
         # They're spread out, since the library refuses more than it has time to hash.
         logins = []
