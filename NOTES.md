@@ -1,13 +1,15 @@
 # Notes
 
 ## Open questions
-- Is a lock that shuts out all readers an outage? It stops renewals, so we count it as one: after 2
-  seconds of such a lock on a table that they read, every lease starts afresh. A crashed machine's
-  targets then last up to one more lease. Otherwise a long `truncate` or `alter table` would empty the zone.
+- Should a client that avoids the whole of the lowest tier be sent to a standby? An avoided target is
+  still live, so rule 1 says no, and the client gets `all_avoided`. It only reaches the standby once that
+  tier's targets have expired or been deregistered. Sending it sooner would need an exception to rule 1,
+  and would let any client choose a standby while the better targets are healthy.
 
 ## Rules that must always hold
 1. A client is only sent to the lowest-numbered tier that has a live target.
-2. Each target in that tier gets its share: as many draws as its weight, or one if that's zero.
+2. Each target in that tier gets its share: as many draws as its weight, or one if that's zero. One that
+   the request avoids gets none.
 3. Once a target is deregistered, no later resolution returns it.
 4. A listing shows exactly what was registered at the version that it carries.
 5. The listing is compressed once for a change, however many resolvers ask for it.
@@ -18,7 +20,12 @@
 10. A target never expires until a whole lease has passed since its machine last registered or renewed it.
 11. A renewal never changes what's registered, or the listing's version.
 12. A renewal never waits for someone's unfinished or waiting change, and holds up no poll or resolution.
+    The exceptions are that it may wait for the commit of its own machine's expiry, for a lock that's taken
+    by hand on `heartbeat` or that shuts out all readers, and behind other renewals that wait for those.
+    Once waiting renewals fill their share of the slots, more get 503.
 13. After 5 seconds in which no copy could reach the database, every lease starts afresh.
+14. A client is never sent to a target that it asked to avoid.
+15. What one request avoids makes no difference to any other request, or to the listing.
 
 ## Other rules
 - A tier's draws start at zero and stop just short of its total weight plus its count of zero-weight
@@ -38,6 +45,8 @@
   who were stored before there were ranks all have 1, and no new admin does.
 - Starting the server with an admin's name again doesn't change their rank or their password.
 - A lease is counted by the database's clock. A registration that had to wait starts it after the wait.
+- A lock that shuts out all readers counts as an outage. After 2 seconds of one on a table that renewals
+  read, every lease starts afresh, so a crashed machine's targets last up to one more lease.
 - A lease belongs to one registration of a target. A write by hand that deletes the target, or changes
   its service, host, port or machine, ends the lease. One that changes its priority or weight doesn't.
 - An operator may send `"lease": null`. Like leaving it out, that leaves a machine's lease running.
@@ -45,3 +54,4 @@
 - A copy that has been told to stop no longer counts as running, even while its last requests finish.
 - A renewal checks its key just before it writes, but doesn't hold it. So one that overlaps the issuing of
   a new key may still count.
+- A repeat counts toward the 20 entries of `avoid`, and an empty `avoid=` counts as a first or second one.
