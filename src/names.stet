@@ -63,3 +63,16 @@ pub fn TargetKey.parse(service: Str, host: Str, port: Int) -> TargetKey {
     port: Port.of(port) else fail error.new(400, "A port has to be 1 to 65535.", code: "bad_port"),
   }
 }
+
+// What identifies a target within its service.
+pub type Endpoint { pub readonly host: Text, pub readonly port: Port }
+
+pub fn Endpoint.of(host: Str, port: Int) -> Endpoint? {
+  Endpoint { host: try canonical_host(host), port: try Port.of(port) }
+}
+
+// Reads `host:port`. An IPv6 address has to be in brackets, and nothing else may be.
+pub fn Endpoint.parse(written: Str) -> Endpoint? {
+  (host, port) = try addr.split_host_port(written)
+  Endpoint.of(host, try port)
+}

@@ -1,0 +1,33 @@
+// The targets that one resolution asks not to be sent to.
+import error
+import ./names { Endpoint }
+import ./target { Target }
+
+const max_entries = 20
+
+pub type Avoided { entries: List<Endpoint> }
+
+fn refusal(message: error.Sentence) -> error.Error { error.new(400, message, code: "bad_avoid") }
+
+// Reads entries that are separated by commas. An empty text has none.
+pub fn Avoided.parse(written: Str) -> Avoided {
+  var entries = List<Endpoint>()
+  if written.is_empty() { return Avoided { entries } }
+
+  for part in written.split(',') {
+    if entries.size == max_entries { fail refusal("A resolution may avoid up to 20 targets.") }
+    entry = Endpoint.parse(part)
+      else fail refusal("A target to avoid has to be host:port, with an IPv6 address in brackets.")
+    entries.push(entry)
+  }
+
+  Avoided { entries }
+}
+
+// A row that was written by hand may spell its host in any way, so that's reduced too. Most
+// resolutions avoid nothing, and skip that work.
+pub fn Avoided.has(self, target: Target) -> Bool {
+  not @entries.is_empty()
+    and Endpoint.of(target.host, target.port) is some(endpoint)
+    and @entries.has(endpoint)
+}
