@@ -1,4 +1,5 @@
 // Choosing one of a service's targets: by priority tier, and then by weight.
+import ./avoid { Avoided }
 import ./target { Target }
 
 // SPEC.md's range of draws: the tier's total weight, plus its count of zero-weight targets.
@@ -6,25 +7,32 @@ spec fn range_of(tier: [Target]) -> Int {
   tier.sum(target => target.weight) + tier.count(target => target.weight == 0)
 }
 
-// Returns one of a service's live targets, or none if it has none.
-pub fn choose(live: [Target]) -> Target? {
-  claim (result is none) == live.is_empty()
+// Returns one of a service's live targets, or none if its lowest tier has none that isn't avoided.
+// An avoided target is still live, so avoiding a whole tier doesn't open the next.
+pub fn choose(live: [Target], avoided: Avoided) -> Target? {
+  claim (result is none) == every target in live {
+    avoided.has(target) or any other in live { other.priority < target.priority }
+  }
+
+  // Nobody is sent to a target that they asked to avoid.
+  claim if result is some(chosen) { not avoided.has(chosen) }
 
   // Nobody is sent to a target that isn't live, or to a standby while a better one is.
   claim if result is some(chosen) {
     live.has(chosen) and every other in live { chosen.priority <= other.priority }
   }
 
-  // There's one draw, over the whole of the lowest tier's range, and it alone decides.
+  // There's one draw, over the whole range of what's left of the lowest tier, and it alone decides.
   claim Random.below.calls.size <= 1
   claim if result is some(chosen) {
-    tier = lowest_tier(live)
+    tier = lowest_tier(live).filter(target => not avoided.has(target))
     any Random.below(range) returned draw {
       range == range_of(tier) and chosen == tier[position_for(tier, draw)]
     }
   }
 
-  tier = lowest_tier(live)
+  var tier = lowest_tier(live)
+  tier.retain(target => not avoided.has(target))
   if tier.is_empty() { return none }
   tier[position_for(tier, Random.below(draw_count(tier)))]
 }

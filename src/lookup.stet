@@ -6,6 +6,7 @@ import server/db
 import server/http { Anyone }
 import server/verbs { Verbs }
 import ./access
+import ./avoid { Avoided }
 import ./choice
 import ./names { Service }
 import ./target { Target }
@@ -38,26 +39,36 @@ fn list_targets(_: Anyone, service: Str) -> http.Response {
   uncached(json.encode(TargetList { targets: live_targets(Service.parse(service)) }))
 }
 
-fn resolve(_: Anyone, service: Str) -> http.Response {
-  // There's one choice, among all that this request read for the service that it names.
+data ResolveQuery is http.Query { avoid: Text = "" }
+
+fn resolve(_: Anyone, service: Str, query: ResolveQuery) -> http.Response {
+  // There's one choice, among all that this request read for the service that it names. It
+  // avoids just what this request asked to.
   claim choice.choose.calls.size <= 1
   claim before live_targets(named) { Service.parse(service) returned named }
-  claim before choice.choose(live) {
-    any live_targets(_) returned rows { rows == live }
+  claim before choice.choose(live, avoided) {
+    Avoided.parse(query.avoid) returned avoided
+      and any live_targets(_) returned rows { rows == live }
   }
 
-  // The reply is that choice. Once the targets are read, it's only refused if there are none.
+  // The reply is that choice. Once the targets are read, it's only refused if there's no choice.
   claim if succeeds {
-    any choice.choose(_) returned some(chosen) {
+    any choice.choose(_, _) returned some(chosen) {
       result.status == 200 and result.bytes() == json.encode(chosen).bytes
     }
   }
 
   claim if fails {
-    every live_targets(_) returned rows { rows.is_empty() }
+    choice.choose returned none or every live_targets(_) returned rows { rows.is_empty() }
   }
 
-  chosen = choice.choose(live_targets(Service.parse(service)))
-    else fail error.new(404, "That service has no live target.", code: "no_target")
+  avoided = Avoided.parse(query.avoid)
+  live = live_targets(Service.parse(service))
+  if live.is_empty() {
+    fail error.new(404, "That service has no live target.", code: "no_target")
+  }
+
+  chosen = choice.choose(live, avoided)
+    else fail error.new(404, "Every target in the lowest tier is avoided.", code: "all_avoided")
   uncached(json.encode(chosen))
 }
