@@ -223,6 +223,28 @@ fn compare_leases(admin: TestClient, model: Model) {
   }
 }
 
+// Resolves as a client that can't connect to anything. It has to be sent to each target of the
+// lowest tier once, and to no other, before it's refused.
+fn compare_resolutions(service: Service, live: [Shown]) {
+  var untried = live.filter(shown => live.all(other => shown.priority <= other.priority))
+  var tried = List<Text>()
+  loop {
+    query = if tried.is_empty() { "" } else { "?avoid={tried.join(",")}" }
+    reply = anonymous().get("/services/{service.name}/resolve{query}")
+    if untried.is_empty() {
+      expect reply.status() == 404
+      expect reply.text_at("code") == if live.is_empty() { "no_target" } else { "all_avoided" }
+      return
+    }
+
+    expect reply.status() == 200
+    chosen = json.decode<Shown>(reply.body)
+    expect untried.has(chosen)
+    untried.retain(shown => shown != chosen)
+    tried.push("{chosen.host}:{chosen.port}")
+  }
+}
+
 fn compare(admin: TestClient, model: Model) {
   compare_leases(admin, model)
   listing = scenes.listing()
@@ -233,13 +255,7 @@ fn compare(admin: TestClient, model: Model) {
     live = model.shown().filter(shown => shown.service == service.name)
     path = "/services/{service.name}"
     expect anonymous().get("{path}/targets").json_at("targets") == json.encode(live)
-
-    reply = anonymous().get("{path}/resolve")
-    expect reply.status() == if live.is_empty() { 404 } else { 200 }
-    if not live.is_empty() {
-      chosen = json.decode<Shown>(reply.body)
-      expect live.has(chosen) and live.all(other => chosen.priority <= other.priority)
-    }
+    compare_resolutions(service, live)
   }
 }
 

@@ -51,3 +51,11 @@ with running() as server, ThreadPoolExecutor(100) as pool:
     server.call("DELETE", f"/machines/{long_name(0)}", token=admin, status=204)
     assert len(server.call("GET", "/zone")["targets"]) == 99_999
     assert server.builds() == [2, 3]
+
+    # The longest list of targets to avoid, with every byte percent-encoded, leaves one of a tier of 21.
+    *tried, left = [each["host"] for each in server.call("GET", f"{service}/targets")["targets"][:21]]
+    run_sql(f"update target set priority = 0 where host in {(*tried, left)}")
+    entries = ",".join(f"{host}.:65535" for host in tried)
+    avoid = "".join(f"%{byte:02X}" for byte in entries.encode())
+    for _ in range(5):
+        assert server.call("GET", f"{service}/resolve?avoid={avoid}")["host"] == left
