@@ -40,6 +40,31 @@ Downloads of the listing may add up to a quarter of the memory limit, and more t
 allow four times its size for each resolver that downloads it at once. At 100,000 targets it's 2 to 4 MB
 in gzip.
 
+## Try again
+A client that can't connect asks again, and names what it has tried, as in `?avoid=a:1,[2001:db8::1]:443`.
+It's never sent to one of those, and the choice among the rest of the tier is by weight:
+
+    tried=
+    while reply=$(api /services/web/resolve -f -G --data-urlencode "avoid=$tried"); do
+      target=$(jq -r '(.host | if contains(":") then "[\(.)]" else . end) + ":\(.port)"' <<< "$reply")
+      curl -fsg -m 2 "http://$target/" && break
+      tried=${tried:+$tried,}$target
+    done
+
+That ends when a target answers, or when the resolution is refused:
+
+| Status | When |
+|---|---|
+| 404 `all_avoided` | All of the lowest tier is avoided. Wait, and start again with an empty list |
+| 404 `no_target` | The service has no targets |
+| 400 | There are over 20 entries, one of them is malformed, or `avoid` is sent twice |
+
+An entry is a host, a colon and a port, with brackets around an IPv6 address and nothing else. The host may
+be spelled in any way, and an entry that matches nothing is harmless. Nothing is remembered.
+
+**Avoiding a tier doesn't open the next.** An avoided target is still live, so clients only reach a standby
+once every better target has expired or been deregistered.
+
 ## Leases
 A target with a `lease` lasts for that many seconds after its machine last registered or renewed it. The
 server then deregisters it within 2 seconds, and logs `lease expired: service … host … port … machine …`.
@@ -93,7 +118,7 @@ another, and any admin who's added now may remove them all.
 ## Routes
 | Who | Route | What it does |
 |---|---|---|
-| anyone | `GET /services/:service/resolve` | One target, or 404 if the service has none |
+| anyone | `GET /services/:service/resolve?avoid=` | One target, or 404 if the service has none or its lowest tier is all avoided. `avoid` is optional |
 | anyone | `GET /services/:service/targets` | All of the service's targets |
 | anyone | `GET /zone` | `{version, targets}`. Send its `ETag` as `If-None-Match` to get 304 until it changes |
 | machine, operator | `PUT /services/:service/targets/:host/:port` `{priority, weight, lease}` | Registers or changes a target, and returns the zone's `version`. Only a machine may send a `lease`, and leaving it out removes one |
@@ -135,7 +160,8 @@ again after one of those.
 - **Retries are only promised for `PUT` and `DELETE`.** A refused `POST` isn't remembered, so a late
   retry of it is carried out if it has since become possible.
 - **A row that's written by hand has to use the spelling that replies use.** One with a host such as
-  `DB1.Internal` is resolved, but deregistering it gets 404, so it has to be removed by hand.
+  `DB1.Internal` is resolved, but deregistering it gets 404, so it has to be removed by hand. It can be
+  avoided, unless its host is no DNS name or IP address at all.
 - **A machine may have 1,000 targets, a service 10,000 and the zone 100,000.** One more gets 409.
 - **There's no rate limit.** With 90,000 targets on four cores, about 100 new ones are registered a
   second. A service of 10,000 resolves about 200 times a second, and a flood of those delays the others.
@@ -144,17 +170,24 @@ again after one of those.
 The numbers are those of the rules in NOTES.md. A proof sees which statements are sent to Postgres,
 but not what they do, so each one stops at the SQL. They also trust Stet's server library.
 
-### Resolutions (1, 2 and 3)
+### Resolutions (1, 2, 3, 14 and 15)
 **Proved**
-- The choice is from the lowest-numbered tier of the targets that it's given.
-- One random draw decides, out of the tier's total weight plus its count of zero-weight targets. Each
-  target is chosen for exactly as many draws as its weight, or for one if that's zero.
+- The choice is from the lowest-numbered tier of the targets that it's given, avoided or not.
+- It's never a target that matches an entry of this request's `avoid`. No entry is dropped, and nothing
+  else is avoided.
+- One random draw decides among the rest of the tier, out of their total weight plus their count of
+  zero-weight targets. Each is chosen for exactly as many draws as its weight, or for one if that's zero.
 - Each resolution asks the database afresh, and chooses once among all the rows that come back. Its
-  reply is that choice. Once it has the rows, it only refuses if there are none.
+  reply is that choice. Once it has the rows, it only refuses if there are none, or if all of the
+  lowest tier is avoided.
 
-**Only tested:** that the query returns all of that service's targets and no others, and so none that
-has been deregistered. That's compared with a plain list, and tried on the largest service and on
-names that are nearly alike.
+**Only tested**
+- That the query returns all of that service's targets and no others, and so none that has been
+  deregistered. That's compared with a plain list, and tried on the largest service and on names that are
+  nearly alike.
+- How an entry's host and port are read, that every spelling of a host matches, and which refusal is sent.
+  After each generated change, a client tries again until it's refused, and is compared with the plain list.
+- That one request's `avoid` affects neither the listing nor other requests, even those sent at the same time.
 
 ### The listing (3, 4, 5 and 8)
 **Proved**
