@@ -197,9 +197,9 @@ but not what they do, so each one stops at the SQL. They also trust Stet's serve
 - Nothing but a build uses gzip, and a build compresses at most once. A poll builds at most once, while
   it holds a permit, and only if the cache had nothing for the edition that it last read. It then gives
   the cache what it built.
-- A poll only reaches the database through the reader in src/polls.stet.
-- The calls that log in, or that confirm, change or hash a request's password, all run under a limit on
-  how many may at once. So do renewals.
+- A poll only reaches the database through the reader that's kept for polls.
+- Logins, other uses of a request's password, and renewals all run under a limit on how many may run at
+  once. That those limits leave room for polls is only tested.
 
 **Only tested**
 - That a snapshot's targets are those of its version, and that each write makes a new version. Tests
@@ -221,7 +221,7 @@ but not what they do, so each one stops at the SQL. They also trust Stet's serve
 - The program has no other statement that writes a target.
 - Every route that writes needs a credential, apart from logging in.
 
-The checks of rights are also proved to refuse nothing else, and so never an operator.
+The checks of rights are also proved to refuse nothing else, apart from an operator who asks for a lease.
 
 **Only tested**
 - That each statement reads or writes just the rows that it should, and that a valid request is
@@ -233,11 +233,13 @@ The checks of rights are also proved to refuse nothing else, and so never an ope
 ### Changes and retries (3 and 7)
 **Proved**
 - A deregistration is only accepted once a delete has been sent for the target that it names.
-- A registration is only accepted once its priority and weight have been sent for the target that it
+- A registration is only accepted once a priority and a weight have been sent for the target that it
   names, or were found there already.
 
-**Only tested:** that a retry gets the first answer and changes nothing, even if that was a refusal or
-the machine has a new key. Each generated run ends by retrying its requests.
+**Only tested**
+- That those two numbers are copied correctly from the request.
+- That a retry gets the first answer and changes nothing, even if that was a refusal or the machine has a
+  new key. Each generated run ends by retrying its requests.
 
 ### Admins (9)
 **Proved:** an operator is only removed with the permission of the admin who asks, which the library
@@ -249,20 +251,23 @@ start several copies of the server with new admins at once.
 
 ### Leases (10 to 13)
 **Proved**
-- A target's lease is only set or removed by the machine that owns it. A machine's registration is only
-  accepted once the lease that it gave, or the lack of one, has been sent. An operator's never has one.
-- A renewal's handler sends just one statement that writes, which is for the heartbeat of the machine whose
-  key signed in. Nothing else sends that one. The targets are read after it has succeeded.
+- Only the machine that owns a target can set its lease, or remove the lease and leave the target. Its
+  registration is only accepted once the lease that it gave, or the lack of one, has been sent. An
+  operator's registration is never accepted with a lease.
+- All that a renewal's handler can write is a heartbeat, which is the time of a machine's last renewal. It's
+  for the machine whose key signed in, and nothing else records one. The targets are read after that.
 - An expiry only deletes what the search for expired targets returned, in the same transaction and with
   the zone locked. It sends no delete if that found nothing.
 - The function that works out `seconds_left` rounds up, and never goes below 0.
 
 **Only tested**
+- That every accepted renewal records a heartbeat, and that its reply lists the targets that were read.
 - That the search finds just the leases that have run out, and so that nothing expires early or late, and
   that a heartbeat makes no version. Generated registrations, renewals, waits and outages are compared
   with a plain list. A script has machines renew just as two copies expire their targets.
 - That leases start afresh after an outage: a crash, a shutdown, a lost or silent database, or a lock
-  that shuts out readers. A script checks that restarting one of two copies isn't one.
+  that shuts out readers. A script checks that restarting one of two copies isn't one. REVIEWS.md has
+  two outages in which healthy machines still lose their targets.
 - That renewals don't wait behind any kind of change, and hold up neither polls nor resolutions.
 - That each expiry is logged once, and that a target which is written by hand has no lease.
 
