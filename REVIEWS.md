@@ -60,3 +60,58 @@ These aren't counted as bugs, since README.md or NOTES.md names or implies each.
 - 3,000 resolvers on a zone of 90,000 that changed each second, a flood of renewals with false keys,
   200 changes behind an open transaction, and the largest zone.
 - A full lock on each table, and a `reindex` of each of the others that leases use, during renewals.
+
+## 2027-01-07, at b64d9eb
+This second review looked where the one above didn't, and found one more bug. The code is the same, so
+the two above are still open.
+
+### Bug
+
+**3. Renewals wait behind a backlog of registrations, and healthy machines' targets expire.**
+- **Input:** Run two copies, A and B, with default settings on four cores. The zone has 90,000 targets. 50
+  machines each register a target at A with a lease of 15, renew 5 seconds after each try, and wait up to 5
+  for a reply. Over 5 seconds, 500 other machines start, and each sends B 10 registrations at once, as the
+  README's loop does. Then stop A, as in a rolling restart, and send the 50 machines' renewals to B. Nobody
+  takes a lock by hand, and the database is healthy.
+- **Right answer:** Each renewal gets 200 at once, and nothing expires. Rule 12 says that a renewal never
+  waits for someone's unfinished or waiting change, and none of its exceptions applies. README.md says
+  "Renewals don't wait for changes", and that they go on while a registration waits.
+- **What it did:** For 20 seconds, B accepted registrations and answered no renewal in time. All 50 targets
+  expired. They did with leases of 9 too.
+- **A smaller input,** with no large zone: leave `begin; update target set weight = 2 where host = 'x';` open
+  for 25 seconds, where `x` is an operator's target. Send B 1,000 registrations from 100 other machines, and
+  then stop A. Renewals hung or got 503 until the rollback, and then all 50 targets expired, in both of two
+  runs. With leases of 30, renewed every 10 seconds, and the transaction open for 29, 41 expired.
+- **With one copy:** Open that transaction, restart the copy at once, and send it the registrations. Of the 50
+  leases of 15, 46 expired behind 1,000 registrations, and 44 behind 700.
+- **With one copy and no restart:** The 500 machines that were starting broke rule 12 too. With leases of 15,
+  313 of their renewals got 503 or no reply in 5 seconds, though no target expired.
+- **What survived:** Backlogs of 200 and 400 delayed no renewal, and one of 550 delayed a few. 1,000 machines
+  that were already renewing at the busy copy kept their targets, and so did leases of 30 when the
+  transaction stayed open for 50 seconds. test/stuck_leases.py has a backlog of 200.
+
+### Gaps for the owner to decide
+All were seen, and none is counted as a bug.
+- **Repeated outages can keep a crashed machine's target for as long as they go on,** since each starts its
+  lease afresh. A lease of 5 was still there after 28 seconds, in which `lease` was locked for 2.6 seconds
+  out of every 5.6.
+- **An admin's session can add an operator without the admin's password.** So whoever steals one can get a
+  password of their own, which is all that issuing a machine's key asks for.
+- **`GET /machines` stops at 1,000 machines,** and gives a `next` to send as `after`. README.md doesn't say so,
+  though "Replace an admin" relies on that list to find machines that can't be trusted.
+- **The largest listing needs more than 256 MB.** With 100,000 targets of nearly the longest names, `GET /zone`
+  got 507 at memory limits of 128 and 256 MB, and 200 at 512. Short names fit in 128. README.md gives no minimum.
+
+### What else was tried, with no fault found
+- Requests that were begun before their admin was removed or their key was replaced, and whose bodies came
+  afterward. All got 401. An operator's removal waits for a change of theirs that's already waiting.
+- A key whose issuer was removed, and replacing another such key as a different admin.
+- `pg_dump` and `pg_restore` of 95,000 leased targets, and then 450 renewals a second from 1,000 machines.
+  The listing was the same, and nothing expired.
+- `vacuum full zone` behind an open transaction, with 3,000 resolvers waiting, with and without a memory
+  limit of 512 MB. Renewals and resolutions went on.
+- 4,000 strangers resolving a service of 10,000 without a pause, even as machines moved to that copy.
+  Renewals went on. Under 1,500 such strangers, only the crashed machine's target expired.
+- 1,000 machines starting at once with 10 targets each, using the README's loop, in a zone of 85,000. The
+  backlog cleared in about 80 seconds.
+- Machines with 7,000 services each, odd queries and paths, `HEAD`, and stale tokens on public routes.
