@@ -35,6 +35,15 @@ test "only an admin adds, lists and removes operators" {
   })
 }
 
+test "an admin's token alone adds nobody" {
+  with_server(() => {
+    admin = scenes.log_in("admin")
+    expect admin.post("/operators", credentials("eve", password_of("eve"))).status() == 400
+    expect admin.get("/operators").int_at("operators.size") == 1
+    expect login_status("eve", password_of("eve")) == 401
+  })
+}
+
 test "a new password ends the old one and its sessions" {
   with_server(() => {
     ann = scenes.add_operator("ann")
