@@ -7,6 +7,7 @@ import net
 import semaphore
 import settings
 import system
+import server/api_keys_sql
 import server/auth
 import server/config
 import server/db { Db }
@@ -99,9 +100,20 @@ claim never uses Db.write except [
   uptime.record,
 ]
 
-// ## Who removes an operator
+// ## Who adds and removes credentials
 
-// It's always with a staff caller's own permission, which only covers roles below theirs.
+// An account or a key outlasts the session that made it, so a token alone is never enough. The same
+// request has to have had its caller's password accepted.
+claim before members.add_account(_, _, _, _) inside slots.try_run {
+  members.confirm_caller returned _
+}
+
+claim before api_keys_sql.add(_, issuer, _, _, _, _, _, _, _) inside slots.try_run {
+  any members.confirm_caller(_, confirmed, _, _) returned _ { identical(confirmed, issuer) }
+}
+
+// An operator is always removed with a staff caller's own permission, which only covers roles below
+// theirs.
 claim before members.remove_account(_, _, permission, _) inside db.change {
   any members.as_staff(_) returned own { identical(own, permission) }
 }
