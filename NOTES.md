@@ -26,6 +26,7 @@
 13. After 5 seconds in which no copy could reach the database, every lease starts afresh.
 14. A client is never sent to a target that it asked to avoid.
 15. What one request avoids makes no difference to any other request, or to the listing.
+16. Nobody can add an operator or issue a machine's key with a token alone.
 
 ## Other rules
 - A tier's draws start at zero and stop just short of its total weight plus its count of zero-weight

@@ -130,7 +130,8 @@ another, and any admin who's added now may remove them all.
 | operator | `GET /machines`, `DELETE /machines/:name` | Lists machines, or removes one with its key and targets |
 | anyone | `POST /login` `{name, password}` | An operator's `token` |
 | operator | `POST /logout`, `POST /password` `{password, new_password}` | Ends the session, or changes the password |
-| admin | `POST /operators` `{name, password}`, `GET /operators`, `DELETE /operators/:id` | Adds, lists and removes operators, including earlier admins |
+| admin | `POST /operators` `{name, password, admin_password}` | Adds an operator. `admin_password` is the caller's own, and a wrong one gets 403 `bad_password` |
+| admin | `GET /operators`, `DELETE /operators/:id` | Lists and removes operators, including earlier admins |
 | anyone | `GET /healthz` | 200 while the server is up |
 
 A service is a DNS name, and a host is a DNS name or an IP address. Priorities and weights are 0 to
@@ -211,7 +212,7 @@ but not what they do, so each one stops at the SQL. They also trust Stet's serve
   runs poll while every kind of change waits behind an open transaction, and a script has 200 wait.
   Another checks that the limit on passwords leaves polls room when hundreds of logins wait.
 
-### Rights (6)
+### Rights (6 and 16)
 **Proved,** for every route, including any that's added later
 - Apart from expiry, a target is only changed or deleted by an operator, or by the machine that its row
   names as its owner. The caller and the row are read in the transaction that writes, which has locked the zone.
@@ -220,12 +221,14 @@ but not what they do, so each one stops at the SQL. They also trust Stet's serve
 - Only an operator clears a machine's targets, and whoever signs in with a key never counts as one.
 - The program has no other statement that writes a target.
 - Every route that writes needs a credential, apart from logging in.
+- A request only adds an operator or issues a key once the library has confirmed its caller's password.
 
 The checks of rights are also proved to refuse nothing else, apart from an operator who asks for a lease.
 
 **Only tested**
 - That each statement reads or writes just the rows that it should, and that a valid request is
   accepted. Generated requests from every kind of caller are compared with a plain list.
+- That a wrong password is refused, and that guesses are slowed.
 - Signing in, finding a machine's services, and that a machine's key works on no other route.
 - That passwords, tokens and keys reach neither the log nor the database, and that a stranger or a
   machine can't tell how other machines are enrolled.

@@ -86,10 +86,12 @@ test "a password, a session's token and a machine's key are never logged or stor
 
     expect anonymous().post("/login", scenes.credentials("admin", password_of("ann"))).status()
       == 401
+    expect scenes.request_operator(scenes.log_in("admin"), "bo", password_of("ann")).status() == 403
 
     // The service shows that a text which does reach the database is found.
     marked: [(Str, Str)] = [
       ("a password", password_of("ann")),
+      ("an admin's password", password_of("admin")),
       ("a token", token),
       ("a key", key),
       ("a service", "some-service"),
@@ -99,6 +101,7 @@ test "a password, a session's token and a machine's key are never logged or stor
       a password: nowhere
       a service: peer sql
       a token: nowhere
+      an admin's password: nowhere
       """)
   })
 }

@@ -59,7 +59,7 @@ test "an admin may only remove those who came before them" {
     expect remove("admin", "bea") == 403 and remove("bea", "cy") == 403
     for name in ["admin", "bea", "cy"] { expect remove(name, name) == 403 }
 
-    expect log_in("cy").post("/operators", credentials("dee", password_of("dee"))).status() == 201
+    expect scenes.request_operator(log_in("cy"), "dee", password_of("cy")).status() == 201
     expect remove("dee", "admin") == 403
     expect remove("admin", "dee") == 204
 

@@ -109,7 +109,7 @@ test "neither a stranger nor a machine can do an operator's work" {
       expect request_key(client, "box").status() == 401
       expect client.delete("/machines/box").status() == 401
       expect client.get("/operators").status() == 401
-      expect client.post("/operators", scenes.credentials("cy", "a long password")).status() == 401
+      expect scenes.request_operator(client, "cy", scenes.password_of("admin")).status() == 401
     }
   })
 }

@@ -48,12 +48,15 @@ fn change_password(caller: SignedIn<Text>, request: Request, change: PasswordCha
   })
 }
 
-data NewOperator is Json { name: Text, password: Text }
+data NewOperator is Json { name: Text, password: Text, admin_password: account.Password }
 
+// An operator outlasts the session that added them, so this asks for the admin's password.
 fn add_operator(admin: Staff<Text>, request: Request, new: NewOperator) -> Response {
+  caller = http.caller_of_staff(admin)
   passwords.leave_room_for_polls(() => {
+    members.confirm_caller(request, caller, new.admin_password, accounts)
     password = members.hash_password(new.password, accounts)
-    idempotency_sql.write(request, http.caller_of_staff(admin), tx => {
+    idempotency_sql.write(request, caller, tx => {
       members.add_account(edit tx, new.name, password, accounts).to_member().to_response(201)
     })
   })

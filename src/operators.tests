@@ -1,5 +1,5 @@
 import server/scenarios { anonymous }
-import ./scenes { credentials, password_of, with_server }
+import ./scenes { credentials, password_of, request_operator, with_server }
 
 with scenarios
 
@@ -24,11 +24,15 @@ test "only an admin adds, lists and removes operators" {
 
     path = "/operators/{listed.text_at("operators.1.id")}"
     for (client, refusal) in [(anonymous(), 401), (ann, 403)] {
-      expect client.post("/operators", credentials("bo", password_of("bo"))).status() == refusal
+      for whose in ["ann", "admin"] {
+        expect request_operator(client, "bo", password_of(whose)).status() == refusal
+      }
+
       expect client.get("/operators").status() == refusal
       expect client.delete(path).status() == refusal
     }
 
+    expect admin.get("/operators").body == listed.body
     expect admin.delete(path).status() == 204
     expect ann.post("/logout", "").status() == 401
     expect login_status("ann", password_of("ann")) == 401
@@ -39,8 +43,32 @@ test "an admin's token alone adds nobody" {
   with_server(() => {
     admin = scenes.log_in("admin")
     expect admin.post("/operators", credentials("eve", password_of("eve"))).status() == 400
+    for guess in ["a guess", "", password_of("eve")] {
+      refusal = request_operator(admin, "eve", guess)
+      expect (refusal.status(), refusal.text_at("code")) == (403, "bad_password")
+    }
+
     expect admin.get("/operators").int_at("operators.size") == 1
     expect login_status("eve", password_of("eve")) == 401
+
+    added = request_operator(admin, "eve", password_of("admin"))
+    expect (added.status(), added.text_at("name"), added.int_at("role")) == (201, "eve", 0)
+    expect login_status("eve", password_of("eve")) == 200
+  })
+}
+
+test "guesses at an admin's password are slowed, here just as when they ask for a key" {
+  with_server(() => {
+    admin = scenes.log_in("admin")
+    _ = scenes.enroll(admin, "box", ["web"])
+    is_for_key = each(false, true)
+    statuses = List.filled_by(12, n => if is_for_key {
+      admin.post("/machines/box/key", `{"password":"a guess"}`).status()
+    } else {
+      request_operator(admin, "eve-{n}", "a guess").status()
+    })
+
+    expect statuses == List.filled(10, 403) + [429, 429]
   })
 }
 

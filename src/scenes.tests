@@ -90,8 +90,13 @@ pub fn log_in(name: Str) -> TestClient {
   as_user(name).with_login(anonymous().post("/login", credentials(name, password_of(name))))
 }
 
+pub fn request_operator(admin: TestClient, name: Str, admin_password: Str) -> Reply {
+  body = json.object().put("name", name).put("password", password_of(name))
+  admin.post("/operators", body.put("admin_password", admin_password).finish())
+}
+
 pub fn add_operator(name: Str) -> TestClient {
-  expect log_in("admin").post("/operators", credentials(name, password_of(name))).status() == 201
+  expect request_operator(log_in("admin"), name, password_of("admin")).status() == 201
   log_in(name)
 }
 
