@@ -19,7 +19,8 @@
 9. An admin is only ever removed by a later admin, so one always remains.
 10. A target never expires until a whole lease has passed since its machine last registered or renewed it.
 11. A renewal never changes what's registered, or the listing's version.
-12. A renewal never waits for someone's unfinished or waiting change, and holds up no poll or resolution.
+12. A renewal never waits for someone's unfinished or waiting change, however many there are, even at a
+    copy that its machine has never used. It holds up no poll or resolution.
     The exceptions are that it may wait for the commit of its own machine's expiry, for a lock that's taken
     by hand on `heartbeat` or that shuts out all readers, and behind other renewals that wait for those.
     Once waiting renewals fill their share of the slots, more get 503.

@@ -29,12 +29,14 @@ the names that it answers to. In another shell:
     api /services/web/targets/10.0.0.5/443 -X DELETE --oauth2-bearer $key
 
 Each copy opens up to `SQL_POOL` connections to Postgres (16 unless you set it), 4 more that are kept
-for polls of the listing, and 9 for leases. Postgres's `max_connections` has to allow for all of them. A
+for polls of the listing, and 9 for leases and keys. Postgres's `max_connections` has to allow for all of them. A
 poll is answered from what's committed, however many changes are unfinished or waiting. Only a lock that
 shuts out all readers, as a `truncate` does, can delay it.
 
 A change gets 503 if it waits for more than 30 seconds (60 with a password), or if too many are waiting.
-There's room for about five for each MiB of the memory limit, and two of those may have a password.
+Each copy has room for 2.25 for each MiB of the memory limit, or for 28% of `ulimit -Hn` if that's less.
+Logins count as changes. While a lock shuts out readers of the sessions or the accounts, 64 of operators'
+requests wait, and the rest get 503.
 
 Downloads of the listing may add up to a quarter of the memory limit, and more than that get 503. So
 allow four times its size for each resolver that downloads it at once. At 100,000 targets it's 2 to 4 MB
@@ -199,8 +201,8 @@ but not what they do, so each one stops at the SQL. They also trust Stet's serve
   it holds a permit, and only if the cache had nothing for the edition that it last read. It then gives
   the cache what it built.
 - A poll only reaches the database through the reader that's kept for polls.
-- Logins, other uses of a request's password, and renewals all run under a limit on how many may run at
-  once. That those limits leave room for polls is only tested.
+- A route that writes, which includes logins and renewals, only succeeds under a limit on how many may run
+  at once. That those limits leave room for polls is only tested.
 
 **Only tested**
 - That a snapshot's targets are those of its version, and that each write makes a new version. Tests
@@ -210,7 +212,7 @@ but not what they do, so each one stops at the SQL. They also trust Stet's serve
   change. A script also measures that polls use too little CPU to be compressing.
 - That polls are given that reader and connections of its own, and so don't wait for changes. Generated
   runs poll while every kind of change waits behind an open transaction, and a script has 200 wait.
-  Another checks that the limit on passwords leaves polls room when hundreds of logins wait.
+  Another checks that the limit on changes leaves polls room when hundreds of logins wait.
 
 ### Rights (6 and 16)
 **Proved,** for every route, including any that's added later
@@ -271,7 +273,8 @@ start several copies of the server with new admins at once.
 - That leases start afresh after an outage: a crash, a shutdown, a lost or silent database, or a lock
   that shuts out readers. A script checks that restarting one of two copies isn't one. REVIEWS.md has
   two outages in which healthy machines still lose their targets.
-- That renewals don't wait behind any kind of change, and hold up neither polls nor resolutions.
+- That renewals don't wait behind any kind of change, and hold up neither polls nor resolutions. Scripts
+  have machines renew at a copy that has never seen them, where thousands of changes have been sent.
 - That each expiry is logged once, and that a target which is written by hand has no lease.
 
 No test gives copies different clocks. The statements take every time from the database.
@@ -280,5 +283,5 @@ No test gives copies different clocks. The statements take every time from the d
 The spelling of names, the limits, and the largest zone that they allow are only tested. Postgres checks
 at each write that a target's key is unique, its numbers are in range and its machine exists.
 
-The scripts in test/ need Linux, python3 and psql. The gate doesn't run slow/fleet.py, which has 500
-machines renew each second in a zone of 90,000 targets.
+The scripts in test/ need Linux, python3 and psql. The gate doesn't run those in slow/, which have the
+largest fleets.

@@ -2,7 +2,6 @@
 // functions.
 import sql
 import server/api_keys_sql
-import server/auth
 import server/db { Tx }
 import server/http { SignedIn }
 import server/members_sql
@@ -17,13 +16,6 @@ pub const accounts = members_sql.Accounts {}
 
 // An ordinary operator's role is 0, and every admin's is at least this.
 pub const admin_role = 1
-
-// A bearer token is a machine's key or an operator's session. A key only works on a route that
-// lists the kind "device", so on any other, a SignedIn is an operator.
-pub fn sign_in(request: http.SignInRequest) -> auth.SignIn<Text> {
-  by_key = api_keys_sql.by_api_key(request.bearer(), members_sql.account_of)
-  if by_key is :unknown { members_sql.identify_caller(request, accounts) } else { by_key }
-}
 
 // ## Tables
 

@@ -14,9 +14,9 @@ import server/owned
 import server/row
 import server/verbs { Verbs }
 import ./access { accounts }
+import ./changes
 import ./leases
 import ./names { MachineName, Service }
-import ./passwords
 import ./registry
 import ./retries
 import ./target { Lease, Target }
@@ -24,8 +24,11 @@ import ./target { Lease, Target }
 pub fn add_routes(edit router: http.Router<Text>) {
   router.read("GET /machines", list_machines)
   router.read("GET /machines/:name/targets", list_targets)
-  router.change("PUT /machines/:name", enroll)
-  router.change("DELETE /machines/:name", remove)
+  router.with(changes.options, group => {
+    group.change("PUT /machines/:name", enroll)
+    group.change("DELETE /machines/:name", remove)
+  })
+
   router.with(members.slow, group => group.write("POST /machines/:name/key", replace_key))
 }
 
@@ -113,30 +116,28 @@ fn replace_key(
   given: Confirmation,
 ) -> Response {
   machine = MachineName.parse(name)
-  passwords.leave_room_for_polls(() => {
-    members.confirm_caller(request, operator, given.password, accounts)
-    idempotency_sql.write(request, operator, tx => {
-      locked = lock_machine(operator, edit tx, machine)
-      device = "{locked.id}"
+  members.confirm_caller(request, operator, given.password, accounts)
+  idempotency_sql.write(request, operator, tx => {
+    locked = lock_machine(operator, edit tx, machine)
+    device = "{locked.id}"
 
-      // It may still have a key, if an older build issued that.
-      if locked.key_id is none { api_keys_sql.revoke_device_keys(edit tx, device) }
+    // It may still have a key, if an older build issued that.
+    if locked.key_id is none { api_keys_sql.revoke_device_keys(edit tx, device) }
 
-      token = auth.new_prefixed_token("key_")
-      options = api_keys_sql.Options { sessions: accounts.sessions() }
-      key = api_keys_sql.add(
-        edit tx,
-        operator,
-        "machine",
-        token,
-        options,
-        api_keys_sql.device_key_rights(device),
-        max_keys: 1,
-        replaces: locked.key_id.map(id => auth.Replaces { id }),
-      )
+    token = auth.new_prefixed_token("key_")
+    options = api_keys_sql.Options { sessions: accounts.sessions() }
+    key = api_keys_sql.add(
+      edit tx,
+      operator,
+      "machine",
+      token,
+      options,
+      api_keys_sql.device_key_rights(device),
+      max_keys: 1,
+      replaces: locked.key_id.map(id => auth.Replaces { id }),
+    )
 
-      set_key(operator, edit tx, locked.id, key.id)
-      http.json_with_token(201, "key", token)
-    })
+    set_key(operator, edit tx, locked.id, key.id)
+    http.json_with_token(201, "key", token)
   })
 }

@@ -18,6 +18,8 @@ import server/session_sql
 import server/slots
 import ./access
 import ./admins
+import ./callers
+import ./changes
 import ./database
 import ./expiry
 import ./leases
@@ -104,11 +106,11 @@ claim never uses Db.write except [
 
 // An account or a key outlasts the session that made it, so a token alone is never enough. The same
 // request has to have had its caller's password accepted.
-claim before members.add_account(_, _, _, _) inside slots.try_run {
+claim before members.add_account(_, _, _, _) inside http.run_route {
   members.confirm_caller returned _
 }
 
-claim before api_keys_sql.add(_, issuer, _, _, _, _, _, _, _) inside slots.try_run {
+claim before api_keys_sql.add(_, issuer, _, _, _, _, _, _, _) inside http.run_route {
   any members.confirm_caller(_, confirmed, _, _) returned _ { identical(confirmed, issuer) }
 }
 
@@ -134,14 +136,8 @@ claim before listing.Cache.keep(_, kept) inside semaphore.with_permit {
   any listing.build(_) returned built { identical(built, kept) }
 }
 
-// A request with a password takes the same kind of slot as a poll, so each of them is counted.
-claim before members.log_in_by_name(_, _) inside slots.try_run { true }
-claim before members.new_password(_, _, _, _, _, _) inside slots.try_run { true }
-claim before members.confirm_caller(_, _, _, _) inside slots.try_run { true }
-claim before members.hash_password(_, _) inside slots.try_run { true }
-
-// So does a renewal, both as it signs in and after that.
-claim before renewals.machine_with_key(_) inside slots.try_run { true }
+// A renewal takes the same kind of slot as a poll, so each one is counted. So is each change, by
+// `changes.Limited`.
 claim before renewals.Heartbeats.renew(_) inside slots.try_run { true }
 
 // ## The server
@@ -162,12 +158,12 @@ fn add_routes(edit router: http.Router<Text>) {
   router.health("/healthz", () => true)
 }
 
-// `sign_in_to_renew` uses the `Db` from where it's written, and is meant to miss the one in here.
+// `sign_in_by_key` uses the `Db` from where it's written, and is meant to miss the one in here.
 fn serve(
   host: Host,
   port: net.Port,
   http_config: http.Config,
-  sign_in_to_renew: fn(http.SignInRequest) -> auth.SignIn<Text>,
+  sign_in_by_key: fn(http.SignInRequest) -> auth.SignIn<Text>,
 ) {
   // Every change to a target writes the zone's row, so they queue for its lock instead of
   // conflicting.
@@ -183,13 +179,10 @@ fn serve(
           host,
           port,
           http_config,
-          request => if renewals.is_renewal(request) {
-            sign_in_to_renew(request)
-          } else {
-            access.sign_in(request)
-          },
+          request => callers.identify(request, sign_in_by_key(request)),
           http.json_errors,
           add_routes,
+          order: changes.Limited {},
         )
       }
     })
@@ -207,16 +200,16 @@ fn main() {
   http_config.validate(host)
 
   // A provider uses the ports from outside its own `with`, so polls get the first of these pools,
-  // leases get the next two, and everything else gets the last. Two databases in one pool would
-  // share its limit.
+  // leases get the next, keys the third, and everything else gets the last. Two databases in one
+  // pool would share its limit.
   with db.Pool = db.new_pool(), Db = polls.open_database(), polls.Committed = polls.Reader {} {
     with db.Pool = db.new_pool(),
         Db = renewals.open_database(),
         renewals.Heartbeats = renewals.Recorder {},
         expiry.Jobs = expiry.Runner {} {
-      with db.Pool = db.new_pool(), Db = renewals.open_database_for_keys() {
+      with db.Pool = db.new_pool(), Db = callers.open_database() {
         with db.Pool = db.new_pool() {
-          serve(host, port, http_config, request => renewals.sign_in(request))
+          serve(host, port, http_config, request => callers.by_key(request))
         }
       }
     }

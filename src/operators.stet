@@ -8,7 +8,7 @@ import server/members
 import server/members_sql
 import server/verbs { Verbs }
 import ./access { accounts }
-import ./passwords
+import ./changes
 import ./retries
 
 pub fn add_routes(edit router: http.Router<Text>) {
@@ -18,14 +18,16 @@ pub fn add_routes(edit router: http.Router<Text>) {
     group.write("POST /operators", add_operator)
   })
 
-  router.write("POST /logout", log_out)
   router.read("GET /operators", list_operators)
-  router.change("DELETE /operators/:id", remove_operator)
+  router.with(changes.options, group => {
+    group.write("POST /logout", log_out)
+    group.change("DELETE /operators/:id", remove_operator)
+  })
 }
 
 // The library slows down whoever guesses at passwords.
 fn log_in(_: Anyone<NoLimit>, request: Request) -> Response {
-  passwords.leave_room_for_polls(() => members.log_in_by_name(request, accounts))
+  members.log_in_by_name(request, accounts)
 }
 
 fn log_out(caller: SignedIn<Text>, request: Request) -> Response {
@@ -36,16 +38,14 @@ data PasswordChange is Json { password: account.Password, new_password: account.
 
 // All of the operator's sessions end, and the reply has the token of a new one.
 fn change_password(caller: SignedIn<Text>, request: Request, change: PasswordChange) -> Response {
-  passwords.leave_room_for_polls(() => {
-    members.new_password(
-      request,
-      caller,
-      change.password,
-      change.new_password,
-      accounts,
-      (_, member) => { member.to_response() },
-    )
-  })
+  members.new_password(
+    request,
+    caller,
+    change.password,
+    change.new_password,
+    accounts,
+    (_, member) => { member.to_response() },
+  )
 }
 
 data NewOperator is Json { name: Text, password: Text, admin_password: account.Password }
@@ -53,12 +53,10 @@ data NewOperator is Json { name: Text, password: Text, admin_password: account.P
 // An operator outlasts the session that added them, so this asks for the admin's password.
 fn add_operator(admin: Staff<Text>, request: Request, new: NewOperator) -> Response {
   caller = http.caller_of_staff(admin)
-  passwords.leave_room_for_polls(() => {
-    members.confirm_caller(request, caller, new.admin_password, accounts)
-    password = members.hash_password(new.password, accounts)
-    idempotency_sql.write(request, caller, tx => {
-      members.add_account(edit tx, new.name, password, accounts).to_member().to_response(201)
-    })
+  members.confirm_caller(request, caller, new.admin_password, accounts)
+  password = members.hash_password(new.password, accounts)
+  idempotency_sql.write(request, caller, tx => {
+    members.add_account(edit tx, new.name, password, accounts).to_member().to_response(201)
   })
 }
 

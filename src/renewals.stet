@@ -3,44 +3,33 @@
 import error
 import format { Flat }
 import json { Json }
-import server/api_keys_sql
-import server/auth
 import server/db { Db }
 import server/http { SignedIn }
-import server/members_sql
 import server/slots
 import server/verbs { Verbs }
+import ./changes
 import ./leases { Held }
-import ./passwords
 import ./target { Lease, Target }
 
 pub fn add_routes(edit router: http.Router<Text>) {
-  // With its own time limit, a renewal doesn't wait for a slot behind changes.
+  // With a time limit it runs in a long slot, so renewals that wait leave resolutions the short
+  // ones.
   options = http.Options { time_limit: 30s, caller_kinds: ["device"] }
   router.with(options, group => group.write("POST /renew", serve_renewal))
 }
 
+pub fn is_renewal(request: http.Request) -> Bool { request.path == "/renew" }
+
 // ## Connections of their own
 
-fn open(max_connections: Int) -> db.Database {
+pub fn open_database(max_connections: Int = 5) -> db.Database {
   var database = db.open_from_settings(db.all_read_committed())
   database.set_max_connections(max_connections)
   database
 }
 
-pub fn open_database() -> db.Database { open(max_connections: 5) }
-
-// Signing in also records when a key was last used. If the key is locked, the library would hold a
-// connection for 50 ms before it gave up on that, which is too long for hundreds of renewals a
-// second.
-pub fn open_database_for_keys() -> db.Database {
-  var database = open(max_connections: 4)
-  database.lock_timeout = 1ms
-  database
-}
-
 // This is a port so that main can give it a pool that no other handler sees. A port can't return a
-// `SignIn`, so main passes `sign_in` in a closure instead.
+// `SignIn`, so main passes `callers.by_key` in a closure instead.
 pub port Heartbeats {
   renew(caller: SignedIn<Text>) keeps within forever -> ok(List<Held>) | failed(error.Error)
 }
@@ -58,25 +47,13 @@ pub Recorder is Heartbeats {
 // ## Slots
 
 // Renewals take the same slots as polls, and keep them for as long as a lock shuts out all readers.
-// An eighth are theirs alone, and they may use any that requests with a password could.
-fn leave_room_for_polls<R>(step: fn() -> R fails error.Error) -> R {
+// An eighth are theirs alone, and they may use any that changes could.
+pub fn leave_room_for_polls<R>(step: fn() -> R fails error.Error) -> R {
   capacity = http.capacity() else panic("only a request calls this")
   own = slots.Limit { name: "renewals", max_per_key: capacity.max_long_running / 8 }
   if slots.try_run(own, "all", step) is some(done) { return done }
-  slots.try_run(passwords.limit(), "all", step)
+  slots.try_run(changes.limit(), "all", step)
     else fail error.new(503, "Too many renewals are waiting.", code: "busy")
-}
-
-// ## Signing in
-
-pub fn is_renewal(request: http.SignInRequest) -> Bool { request.without_body().path == "/renew" }
-
-fn machine_with_key(request: http.SignInRequest) -> auth.SignIn<Text> {
-  api_keys_sql.by_api_key(request.bearer(), members_sql.account_of)
-}
-
-pub fn sign_in(request: http.SignInRequest) -> auth.SignIn<Text> {
-  leave_room_for_polls(() => machine_with_key(request)) catch e { :failed(e) }
 }
 
 // ## Renewing

@@ -6,7 +6,7 @@ from concurrent.futures import ThreadPoolExecutor
 
 from harness import PASSWORD, left_open, run_alone, running
 
-MEMORY = "128M"  # This allows 384 polls and requests with a password at once.
+MEMORY = "128M"  # This allows 384 polls and changes at once.
 LOGINS = 600
 WRITERS = 20
 

@@ -1,16 +1,22 @@
 #!/usr/bin/env python3
-"""Renewals share no slots with a crowd of waiting changes, and a crowd of them leaves polls room."""
+"""Renewals have slots to spare beside a crowd of changes, and a crowd of them leaves polls room."""
 import time
 from concurrent.futures import ThreadPoolExecutor
 
+from crowds import Request, begin, status_of
 from harness import left_open, running
 
-MEMORY = "256M"  # This allows 768 polls and renewals at once, and 512 other requests.
+MEMORY = "256M"  # This allows 768 polls, renewals and changes at once, and 512 other requests.
 CROWD = 900
 
 
 def try_to_renew(server, key):
     return server.send("POST", "/renew", headers={"authorization": f"Bearer {key}"})[0].status
+
+
+def try_to_register(server, key):
+    body = {"priority": 0, "weight": 1, "lease": 600}
+    return status_of(begin(server, Request("PUT", "/services/web/targets/a/1", key, body)))
 
 
 def gather(pool, send):
@@ -28,10 +34,12 @@ with running(STET_MEMORY=MEMORY) as server, ThreadPoolExecutor(CROWD + 2) as poo
     server.register(key, "a", 600)
 
     with left_open("lock table zone, target, lease, machine, st_key in exclusive mode"):
-        changes = gather(pool, lambda _: server.register(key, "a", 600))
+        changes = gather(pool, lambda _: try_to_register(server, key))
         assert pool.submit(server.renew, key).result(timeout=5) == ["a"]
-        assert not any(change.done() for change in changes)
-    assert all(change.result() == 1 for change in changes)
+        assert all(change.result() == 503 for change in changes if change.done())
+    statuses = [change.result() for change in changes]
+    assert set(statuses) == {200, 503} and statuses.count(200) >= 768 * 3 // 4, statuses
+    assert server.listed() == (1, ["a"])
 
     # The first of these holds renewals up as they sign in, and the second after that.
     for table in ["st_key", "heartbeat"]:
