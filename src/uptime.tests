@@ -1,6 +1,6 @@
 import sql
 import tasks
-import server/scenarios { becomes_true, kill, set_peer, start, wait }
+import server/scenarios { TestClient, becomes_true, kill, set_peer, start, wait }
 import ./scenes { Fleet, hosts_at, lease, leases_of, renew, with_fleet }
 
 with scenarios
@@ -111,6 +111,88 @@ test "nothing expires early when the clock jumps forward" {
     expect hosts_at(2) == ["a", "b"]
     _ = renew(fleet.one)
     wait(2500ms)
+    expect hosts_at(3) == ["a"]
+  })
+}
+
+// ## Renewals that can't be taken while the database is up
+
+// Has the machines renew as README.md advises, for `length`.
+fn keep_renewing(machines: [TestClient], seconds: Int, length: Duration) {
+  until = Clock.now() + length
+  _ = tasks.map(machines, machine => {
+    while Clock.now() < until {
+      wait(Duration.from_seconds(seconds) / 3)
+      _ = renew(machine.with_timeout(5s))
+    }
+  })
+}
+
+// Leaves `open` unfinished for `length`, with `waiting` queued behind it.
+fn lock_for(length: Duration, open: Sql, waiting: Sql?) {
+  _ = tasks.all(
+    () => scenes.leave_open([open], () => wait(length)),
+    () => if waiting is some(statement) {
+      wait(10ms)
+      scenes.leave_open([statement], () => {})
+    },
+  )
+}
+
+const long_read: Sql = "select count(*) from st_key"
+
+const locks: List<(Sql, Sql?)> = [
+  (long_read, "reindex table st_key"),
+  ("reindex table st_key", none),
+  ("lock table heartbeat in share mode", none),
+]
+
+test "a reindex of the keys or a lock on the heartbeats is an outage" {
+  set_time_limit(120s)
+  with_fleet(fleet => {
+    (open, waiting) = each(locks)
+    _ = lease(fleet.one, "a/1", 15)
+    _ = lease(fleet.two, "b/1", 15)
+    _ = tasks.all(
+      () => keep_renewing([fleet.one], 15, 40s),
+      () => {
+        lock_for(20s, open, waiting)
+        wait(10s)
+        expect hosts_at(2) == ["a", "b"]
+        wait(10s)
+        expect hosts_at(3) == ["a"]
+      },
+    )
+  })
+}
+
+test "three machines keep their targets through a lock on the heartbeats" {
+  with_fleet(fleet => {
+    machines = [fleet.one, fleet.two, scenes.add_machine(fleet.admin, "three", ["web"])]
+    for machine in machines { _ = lease(machine, "{machine.name}/1", 15) }
+    _ = tasks.all(
+      () => keep_renewing(machines, 15, 40s),
+      () => lock_for(20s, "lock table heartbeat in share mode", none),
+    )
+
+    expect hosts_at(3) == ["one", "three", "two"]
+  })
+}
+
+test "a long read of the keys is no outage" {
+  with_fleet(fleet => {
+    scenes.leave_open([long_read], () => {
+      _ = lease(fleet.one, "a/1", 15)
+      _ = lease(fleet.two, "b/1", 5)
+      _ = tasks.all(
+        () => keep_renewing([fleet.one], 15, 20s),
+        () => {
+          wait(7s)
+          expect hosts_at(3) == ["a"]
+        },
+      )
+    })
+
     expect hosts_at(3) == ["a"]
   })
 }
