@@ -196,3 +196,86 @@ test "a long read of the keys is no outage" {
     expect hosts_at(3) == ["a"]
   })
 }
+
+// ## Whatever the reason
+
+const tables: List<Sql> = ["st_key", "heartbeat", "target", "lease", "machine", "zone"]
+
+// What someone might do to a table by hand. The last two are committed, and later undone.
+type Meddling =
+  | share_lock
+  | exclusive_lock
+  | full_lock
+  | row_locks
+  | reindex
+  | new_index
+  | refused_writes
+  | renaming
+
+fn Meddling.around(self, table: Sql, meanwhile: fn()) {
+  unfinished: Sql = match self {
+    :share_lock => "lock table {table} in share mode"
+    :exclusive_lock => "lock table {table} in exclusive mode"
+    :full_lock => "lock table {table}"
+    :row_locks => "select from {table} for update"
+    :reindex => "reindex table {table}"
+    :new_index => "create index on {table} ((1))"
+    :refused_writes => {
+      scenes.by_hand("alter table {table} add constraint refuse check (false) not valid")
+      meanwhile()
+      return scenes.by_hand("alter table {table} drop constraint refuse")
+    }
+    :renaming => {
+      scenarios.allow_wrong_statements()
+      scenes.by_hand("alter table {table} rename to elsewhere")
+      meanwhile()
+      return scenes.by_hand("alter table elsewhere rename to {table}")
+    }
+  }
+
+  scenes.leave_open([unfinished], meanwhile)
+}
+
+// This has no list of what stops renewals. It sends them, and goes by whether they were taken.
+test "leases start afresh if renewals couldn't be taken, and otherwise they run out on time" {
+  set_time_limit(120s)
+  with_fleet(fleet => {
+    (meddling, table) = (each(Meddling.all), each(tables))
+    lease_both(fleet)
+    var taken = 0
+    meddling.around(
+      table,
+      () => for _ in 0..5 {
+        (reply, _) = tasks.all(() => renew(fleet.one.with_timeout(1s)), () => wait(1s))
+        if reply.end is :status(200) { taken += 1 }
+      },
+    )
+
+    expect taken is 0 | 5
+    wait(2s)
+    expect if taken == 0 { hosts_at(2) == ["a", "b"] } else { hosts_at(3) == ["a"] }
+    expect renew(fleet.one).int_at("targets.size") == 1
+    wait(3500ms)
+    expect hosts_at(3) == ["a"]
+  })
+}
+
+test "a lock on one machine's heartbeat is no outage, and doesn't cost it its target" {
+  with_fleet(fleet => {
+    _ = lease(fleet.one, "a/1", 8)
+    _ = lease(fleet.two, "b/1", 8)
+    lock: Sql = """
+      select from heartbeat where machine_id = (select id from machine where name = 'one') for update
+      """
+
+    _ = tasks.all(
+      () => keep_renewing([fleet.one], 8, 14s),
+      () => scenes.leave_open([lock], () => {
+        wait(10s)
+        expect hosts_at(3) == ["a"]
+      }),
+    )
+
+    expect hosts_at(3) == ["a"]
+  })
+}
