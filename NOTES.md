@@ -24,10 +24,15 @@
     The exceptions are that it may wait for the commit of its own machine's expiry, for a lock that's taken
     by hand on `heartbeat` or that shuts out all readers, and behind other renewals that wait for those.
     Once waiting renewals fill their share of the slots, more get 503.
-13. After 5 seconds in which no copy could reach the database, every lease starts afresh.
+13. An outage is any time in which no copy can take renewals, whatever the reason. After 5 seconds of one,
+    every lease starts afresh from when renewals are taken again.
 14. A client is never sent to a target that it asked to avoid.
 15. What one request avoids makes no difference to any other request, or to the listing.
 16. Nobody can add an operator or issue a machine's key with a token alone.
+17. A machine that renews as README.md advises never loses a target because no copy could take its renewals,
+    or because changes were waiting. README.md's Outages gives the limits of this and of rule 13.
+18. While renewals are being taken, a crashed machine's targets expire on time. A backlog of changes is no
+    outage, and nor is an open transaction that lets renewals through, though the expiry may wait behind it.
 
 ## Other rules
 - A tier's draws start at zero and stop just short of its total weight plus its count of zero-weight
@@ -47,8 +52,6 @@
   who were stored before there were ranks all have 1, and no new admin does.
 - Starting the server with an admin's name again doesn't change their rank or their password.
 - A lease is counted by the database's clock. A registration that had to wait starts it after the wait.
-- A lock that shuts out all readers counts as an outage. After 2 seconds of one on a table that renewals
-  read, every lease starts afresh, so a crashed machine's targets last up to one more lease.
 - A lease belongs to one registration of a target. A write by hand that deletes the target, or changes
   its service, host, port or machine, ends the lease. One that changes its priority or weight doesn't.
 - An operator may send `"lease": null`. Like leaving it out, that leaves a machine's lease running.

@@ -95,12 +95,33 @@ machine should outlast, and at least 5 seconds, since a shorter outage of ours m
 30 seconds suits most. Shorter leases also mean more renewals: a copy handles 500 a second with room to
 spare, and logs an audit line for each.
 
-After 5 seconds in which no copy was running and able to reach the database, every lease starts afresh. A
-gap of over 2 seconds does that too. An expiry waits behind an unfinished change, and until it's done, a
-renewal still saves the target. Renewals don't wait for changes.
+Renewals don't wait for changes. An expiry waits behind an unfinished one, and until it's done, a renewal
+still saves the target.
 
 Upgrade every copy before machines send leases, since an older build refuses them and can't renew. A
 database role that deletes or moves targets by hand needs `select` and `delete` on the table `lease`.
+
+## Outages
+An outage is any time in which no copy can take renewals, whether the copies are stopped, the database is
+away, or a lock or a `reindex` is in the way. After 5 seconds of one, every lease starts afresh from when
+renewals are taken again. A backlog of changes is no outage, and nor is an open transaction that lets
+renewals through.
+
+Twice a second, each copy rehearses a renewal, over the connections that real ones use. It reads the keys,
+writes the row of `heartbeat` whose `machine_id` is 0, and reads the targets. If it can't, it logs `can't
+take renewals`. An outage is a gap of over 2 seconds in which no copy got through that. So these are the
+rule's limits:
+- **A fault of under 2 seconds isn't made up for,** even if it keeps coming back.
+- **Nor is one that a rehearsal doesn't meet.** That's anything on the way to a copy, such as a network
+  fault, a load balancer or a flood of connections, and a fault in just some machines' rows. A renewal waits
+  up to 30 seconds for a lock on its own row, and its targets don't expire while that's held.
+- **One working copy is enough.** Machines that can't renew at theirs have to try another.
+- **A few things count though renewals may get through.** They're a lock that stops writes to the table
+  `uptime`, one that shuts out readers of any index of a table that renewals use, and a database that takes
+  over a second to rehearse one.
+- **Each outage gives a crashed machine a new lease too.** Repeated ones may keep its targets for as long as
+  they go on.
+- **Upgrade every copy,** since an older build can take itself to be up when it isn't.
 
 ## Replace an admin
 An admin may remove ordinary operators and earlier admins, but not themselves or a later admin. To shut
@@ -149,8 +170,8 @@ again after one of those.
 - **A target with no lease is live until it's deregistered.** There's no health check. Clients are sent
   to a crashed machine until its target expires or an operator removes it, and until then a new machine
   at its address gets 403 for that target.
-- **Only our own outage is made up for.** If machines can't reach a copy that can reach the database,
-  their targets expire.
+- **Only our own outage is made up for.** If machines can't reach a copy that can take renewals, their
+  targets expire.
 - **The largest expiries are late.** On four cores, 100,000 targets that run out at once are gone in just
   under 2 seconds. If all have the longest names, it takes 5 to 10.
 - **A renewal can wait for the commit of its own machine's expiry,** to learn what it has lost. That's
@@ -254,13 +275,15 @@ limits to lower roles.
 and removals are compared with a plain list. Other tests have admins remove each other at once, and
 start several copies of the server with new admins at once.
 
-### Leases (10 to 13)
+### Leases (10 to 13, 17 and 18)
 **Proved**
 - Only the machine that owns a target can set its lease, or remove the lease and leave the target. Its
   registration is only accepted once the lease that it gave, or the lack of one, has been sent. An
   operator's registration is never accepted with a lease.
 - All that a renewal's handler can write is a heartbeat, which is the time of a machine's last renewal. It's
-  for the machine whose key signed in, and nothing else records one. The targets are read after that.
+  for the machine whose key signed in, and the only other statement that records one is a rehearsal's. The
+  targets are read after that.
+- A copy only records that it's up once each step of a rehearsal has succeeded.
 - An expiry only deletes what the search for expired targets returned, in the same transaction and with
   the zone locked. It sends no delete if that found nothing.
 - The function that works out `seconds_left` rounds up, and never goes below 0.
@@ -270,9 +293,10 @@ start several copies of the server with new admins at once.
 - That the search finds just the leases that have run out, and so that nothing expires early or late, and
   that a heartbeat makes no version. Generated registrations, renewals, waits and outages are compared
   with a plain list. A script has machines renew just as two copies expire their targets.
-- That leases start afresh after an outage: a crash, a shutdown, a lost or silent database, or a lock
-  that shuts out readers. A script checks that restarting one of two copies isn't one. REVIEWS.md has
-  two outages in which healthy machines still lose their targets.
+- That a rehearsal fails just when a renewal would, and so that leases start afresh after an outage and at
+  no other time. Tests try a crash, a shutdown and a lost or silent database. Another locks, reindexes or
+  breaks each table in eight ways, and goes by whether real renewals were taken. Scripts check that restarting
+  one of two copies is no outage, and that an idle second copy doesn't hide one.
 - That renewals don't wait behind any kind of change, and hold up neither polls nor resolutions. Scripts
   have machines renew at a copy that has never seen them, where thousands of changes have been sent.
 - That each expiry is logged once, and that a target which is written by hand has no lease.

@@ -8,6 +8,7 @@ import server/http
 import server/members_sql
 import server/slots
 import ./access { accounts }
+import ./leases
 import ./renewals
 
 // A bearer token is a machine's key or an operator's session. A key only works on a route that
@@ -31,6 +32,9 @@ pub fn open_database() -> db.Database {
 fn look_up_key(request: http.SignInRequest) -> auth.SignIn<Text> {
   api_keys_sql.by_api_key(request.bearer(), members_sql.account_of)
 }
+
+// Reads the table of keys, as a lookup does. It finds none.
+pub fn rehearse() { _ = api_keys_sql.list_device_keys("{leases.stand_in}") }
 
 pub fn by_key(request: http.SignInRequest) -> auth.SignIn<Text> {
   // A renewal only signs in from within a slot of its limit.

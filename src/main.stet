@@ -30,6 +30,7 @@ import ./names { TargetKey }
 import ./operators
 import ./polls
 import ./registry
+import ./rehearsals
 import ./renewals
 import ./uptime
 import ./zone
@@ -82,8 +83,12 @@ claim before registry.set_lease(_, _, key, owner, _) inside db.change {
   }
 }
 
-// Nothing but a renewal writes a heartbeat.
+// Nothing but a renewal writes a machine's heartbeat.
 claim never uses leases.record_heartbeat except [renewals.Recorder.renew]
+
+// A copy only records that it's up at the end of a rehearsal.
+claim never uses uptime.record except [renewals.Recorder.record_uptime]
+claim never uses renewals.Recorder.record_uptime except [rehearsals.rehearse]
 
 // No other statement writes. Those outside the registry can't change the targets (package.stet).
 claim never uses Db.write except [
@@ -95,6 +100,7 @@ claim never uses Db.write except [
   registry.set_lease,
   access.lock_for_delete,
   leases.record_heartbeat,
+  leases.rehearse,
   machines.upsert,
   machines.set_key,
   machines.delete,
@@ -154,7 +160,8 @@ fn add_routes(edit router: http.Router<Text>) {
   operators.add_routes(edit router)
   registry.add_routes(edit router)
   renewals.add_routes(edit router)
-  expiry.add_jobs(edit router)
+  expiry.add_job(edit router)
+  rehearsals.add_job(edit router)
   router.health("/healthz", () => true)
 }
 
@@ -206,8 +213,10 @@ fn main() {
     with db.Pool = db.new_pool(),
         Db = renewals.open_database(),
         renewals.Heartbeats = renewals.Recorder {},
-        expiry.Jobs = expiry.Runner {} {
-      with db.Pool = db.new_pool(), Db = callers.open_database() {
+        expiry.Job = expiry.Runner {} {
+      with db.Pool = db.new_pool(),
+          Db = callers.open_database(),
+          rehearsals.Job = rehearsals.Runner {} {
         with db.Pool = db.new_pool() {
           serve(host, port, http_config, request => callers.by_key(request))
         }

@@ -10,6 +10,7 @@ import server/verbs { Verbs }
 import ./changes
 import ./leases { Held }
 import ./target { Lease, Target }
+import ./uptime
 
 pub fn add_routes(edit router: http.Router<Text>) {
   // With a time limit it runs in a long slot, so renewals that wait leave resolutions the short
@@ -32,6 +33,9 @@ pub fn open_database(max_connections: Int = 5) -> db.Database {
 // `SignIn`, so main passes `callers.by_key` in a closure instead.
 pub port Heartbeats {
   renew(caller: SignedIn<Text>) keeps within forever -> ok(List<Held>) | failed(error.Error)
+
+  // Records that this copy is up, if it gets through a rehearsal of `renew`.
+  record_uptime() keeps within forever -> ok | failed(error.Error)
 }
 
 pub data Recorder {}
@@ -42,14 +46,28 @@ pub Recorder is Heartbeats {
 
     :ok(leases.renew(caller) catch e { return :failed(e) })
   }
+
+  fn record_uptime(self) -> Heartbeats.record_uptime {
+    claim before uptime.record() { leases.rehearse returned _ }
+
+    {
+      leases.rehearse()
+      uptime.record()
+      :ok
+    } catch e {
+      :failed(e)
+    }
+  }
 }
+
+pub fn interrupted() -> error.Error { error.new(503, "The renewal was interrupted.", code: "busy") }
 
 // ## Slots
 
 // Renewals take the same slots as polls, and keep them for as long as a lock shuts out all readers.
 // An eighth are theirs alone, and they may use any that changes could.
 pub fn leave_room_for_polls<R>(step: fn() -> R fails error.Error) -> R {
-  capacity = http.capacity() else panic("only a request calls this")
+  capacity = http.capacity() else panic("the server is running")
   own = slots.Limit { name: "renewals", max_per_key: capacity.max_long_running / 8 }
   if slots.try_run(own, "all", step) is some(done) { return done }
   slots.try_run(changes.limit(), "all", step)
@@ -70,8 +88,7 @@ fn serve_renewal(caller: SignedIn<Text>) -> RenewedList {
   targets = match take leave_room_for_polls(() => Heartbeats.renew(caller)) {
     :ok(targets) => targets
     :failed(e) => fail e
-    :timed_out | :canceled | :malformed =>
-      fail error.new(503, "The renewal was interrupted.", code: "busy")
+    :timed_out | :canceled | :malformed => fail interrupted()
   }
 
   RenewedList {

@@ -77,7 +77,7 @@ test "a removed machine leaves nothing behind, and can't renew for another of it
     _ = lease(fleet.one, "a/1", 30)
     expect fleet.admin.delete("/machines/one").status() == 204
     expect scenes.count_rows("select port from lease") == 0
-    expect scenes.count_rows("select machine_id from heartbeat") == 1
+    expect scenes.count_rows("select machine_id from heartbeat where machine_id > 0") == 1
 
     successor = scenes.add_machine(fleet.admin, "one", ["web"])
     expect renew(fleet.one).status() == 401 and renew(successor).body == `{"targets":[]}`

@@ -1,5 +1,6 @@
 // Machines can't renew during our own outage, so leases only count from the end of the last one.
-// Each copy of the server keeps recording that it's up, and a gap in those records is an outage.
+// Each copy of the server keeps recording that it's up (rehearsals.stet), and a gap in those
+// records is an outage.
 import sql
 import server/db
 import server/row
@@ -19,14 +20,17 @@ pub fn up_since() -> sql.Fragment<Since> {
     """
 }
 
-// A lock that shuts out all readers stops renewals as surely as a lost database. So does one that's
-// still waiting to be granted, since readers queue behind it.
+// Finds a lock that shuts out readers of a table that renewals use, or of one of its indexes. One
+// that's still waiting to be granted counts, since readers queue behind it. A rehearsal could miss
+// an index's, because a statement whose plan is cached only locks the indexes that it uses.
 fn are_renewals_shut_out() -> Bool {
   row.required(db.one<Bool>("""
     select exists (
       select from pg_locks join pg_database on pg_database.oid = database
+        left join pg_index on indexrelid = relation
       where datname = current_database() and mode = 'AccessExclusiveLock' and locktype = 'relation'
-        and relation = any('\{st_key, heartbeat, target, lease, uptime}'::regclass[]))
+        and coalesce(indrelid, relation)
+          = any('\{st_key, heartbeat, target, lease, uptime}'::regclass[]))
     """))
 }
 
