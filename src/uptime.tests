@@ -279,3 +279,36 @@ test "a lock on one machine's heartbeat is no outage, and doesn't cost it its ta
     expect hosts_at(3) == ["a"]
   })
 }
+
+// ## Failovers
+
+// Another copy may end the outage as soon as the database is back. So for its machines to be safe,
+// this one has to get past its silent connections within the 5 seconds that they wait.
+test "a copy takes renewals soon after a failover, however long that was and however busy it is" {
+  set_time_limit(5m)
+  with_fleet(fleet => {
+    (count, away) = (each(1, 4, 16), each(0s, 1s, 3s, 6s))
+    machines = List.filled_by(count, n => scenes.add_machine(fleet.admin, "box-{n}", ["web"]))
+    for machine in machines { _ = lease(machine, "{machine.name}/1", 8) }
+    _ = lease(fleet.two, "crashed/1", 8)
+    _ = tasks.map_index(20, _ => renew(fleet.two))  // to open all of the connections
+
+    _ = tasks.all(
+      () => tasks.map_index(count, n => {
+        wait(2600ms * n / count)
+        keep_renewing(machines[n..n + 1], 8, away + 16s)
+      }),
+      () => {
+        wait(2600ms)
+        scenarios.silence_connections("sql")
+        if away > 0s { Outage.database_down.last(away) }
+        wait(5s)
+        for reply in tasks.map(machines, machine => renew(machine.with_timeout(500ms))) {
+          expect reply.int_at("targets.size") == 1
+        }
+      },
+    )
+
+    expect hosts_at(count + 2) == machines.map(machine => copy machine.name).sorted()
+  })
+}
