@@ -1,10 +1,7 @@
 # Notes
 
 ## Open questions
-- Should a client that avoids the whole of the lowest tier be sent to a standby? An avoided target is
-  still live, so rule 1 says no, and the client gets `all_avoided`. It only reaches the standby once that
-  tier's targets have expired or been deregistered. Sending it sooner would need an exception to rule 1,
-  and would let any client choose a standby while the better targets are healthy.
+None.
 
 ## Rules that must always hold
 1. A client is only sent to the lowest-numbered tier that has a live target.
@@ -59,4 +56,6 @@
 - A copy that has been told to stop no longer counts as running, even while its last requests finish.
 - A renewal checks its key just before it writes, but doesn't hold it. So one that overlaps the issuing of
   a new key may still count.
+- A client that avoids the whole of the lowest tier isn't sent to a standby, since rule 1 has no exception.
+- Repeated outages may keep a crashed machine's target for as long as they go on.
 - A repeat counts toward the 20 entries of `avoid`, and an empty `avoid=` counts as a first or second one.

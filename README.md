@@ -115,10 +115,11 @@ rule's limits:
 - **Nor is one that a rehearsal doesn't meet.** That's anything on the way to a copy, such as a network
   fault, a load balancer or a flood of connections, and a fault in just some machines' rows. A renewal waits
   up to 30 seconds for a lock on its own row, and its targets don't expire while that's held.
-- **One working copy is enough.** Machines that can't renew at theirs have to try another.
+- **One working copy is enough.** Machines that can't renew at theirs have to try another. After a failover,
+  each copy drops its silent connections and takes renewals again within about 5 seconds.
 - **A few things count though renewals may get through.** They're a lock that stops writes to the table
   `uptime`, one that shuts out readers of any index of a table that renewals use, and a database that takes
-  over a second to rehearse one.
+  over a second for a step of the rehearsal, or 1.5 for all of it.
 - **Each outage gives a crashed machine a new lease too.** Repeated ones may keep its targets for as long as
   they go on.
 - **Upgrade every copy,** since an older build can take itself to be up when it isn't.
@@ -297,6 +298,7 @@ start several copies of the server with new admins at once.
   no other time. Tests try a crash, a shutdown and a lost or silent database. Another locks, reindexes or
   breaks each table in eight ways, and goes by whether real renewals were taken. Scripts check that restarting
   one of two copies is no outage, and that an idle second copy doesn't hide one.
+- That a copy soon takes renewals after a failover, with fleets and failovers of several sizes.
 - That renewals don't wait behind any kind of change, and hold up neither polls nor resolutions. Scripts
   have machines renew at a copy that has never seen them, where thousands of changes have been sent.
 - That each expiry is logged once, and that a target which is written by hand has no lease.

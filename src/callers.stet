@@ -30,7 +30,13 @@ pub fn open_database() -> db.Database {
 }
 
 fn look_up_key(request: http.SignInRequest) -> auth.SignIn<Text> {
-  api_keys_sql.by_api_key(request.bearer(), members_sql.account_of)
+  renewals.get_past_silence(() => {
+    found = api_keys_sql.by_api_key(request.bearer(), members_sql.account_of)
+    if found is :failed(e) { fail e }
+    found
+  }) catch e {
+    :failed(e)
+  }
 }
 
 // Reads the table of keys, as a lookup does. It finds none.

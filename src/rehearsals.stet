@@ -4,11 +4,8 @@
 import tasks
 import server/http
 import ./callers
-import ./renewals { Heartbeats }
+import ./renewals { Heartbeats, time_for_step }
 import ./rounds
-
-// A step that takes longer is given up, so as to get past a connection that has gone silent.
-const time_for_step = 1s
 
 // This isn't part of the job that expires leases, or one that waits behind a change would be taken
 // for an outage.
@@ -33,8 +30,9 @@ pub Runner is Job {
 fn rehearse() {
   claim before Heartbeats.record_uptime() { callers.rehearse returned _ }
 
+  // A step that runs out of time is tried again in the next round.
   tasks.limit_waits(time_for_step, callers.rehearse)
-  match take tasks.limit_waits(time_for_step, () => Heartbeats.record_uptime()) {
+  match take Heartbeats.record_uptime() {
     :ok => {}
     :failed(e) => fail e
     :timed_out | :canceled | :malformed => fail renewals.interrupted()

@@ -3,6 +3,7 @@
 import error
 import format { Flat }
 import json { Json }
+import tasks
 import server/db { Db }
 import server/http { SignedIn }
 import server/slots
@@ -29,6 +30,18 @@ pub fn open_database(max_connections: Int = 5) -> db.Database {
   database
 }
 
+// A step takes milliseconds, unless it's waiting for a lock or its connection has gone silent.
+pub const time_for_step = 1s
+
+// The library takes 5 to 10 seconds to notice a silent connection, which a short lease can't spare,
+// but it closes one whose call runs out of time. The second try may wait, as for a lock.
+pub fn get_past_silence<R>(step: fn() -> R fails error.Error) -> R {
+  tasks.limit_waits(time_for_step, step) catch e {
+    if e.status < 500 { fail e }
+    step()
+  }
+}
+
 // This is a port so that main can give it a pool that no other handler sees. A port can't return a
 // `SignIn`, so main passes `callers.by_key` in a closure instead.
 pub port Heartbeats {
@@ -44,15 +57,15 @@ pub Recorder is Heartbeats {
   fn renew(self, caller: SignedIn<Text>) -> Heartbeats.renew {
     claim if result is :ok(held) { leases.renew returned held }
 
-    :ok(leases.renew(caller) catch e { return :failed(e) })
+    :ok(get_past_silence(() => leases.renew(caller)) catch e { return :failed(e) })
   }
 
   fn record_uptime(self) -> Heartbeats.record_uptime {
     claim before uptime.record() { leases.rehearse returned _ }
 
     {
-      leases.rehearse()
-      uptime.record()
+      tasks.limit_waits(time_for_step, leases.rehearse)
+      tasks.limit_waits(time_for_step, uptime.record)
       :ok
     } catch e {
       :failed(e)
