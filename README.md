@@ -34,7 +34,7 @@ poll is answered from what's committed, however many changes are unfinished or w
 shuts out all readers, as a `truncate` does, can delay it.
 
 A change gets 503 if it waits for more than 30 seconds (60 with a password), or if too many are waiting.
-Each copy has room for 2.25 for each MiB of the memory limit, or for 28% of `ulimit -Hn` if that's less.
+Each copy has room for 2.25 for each MiB of the memory limit, or for 21% of `ulimit -Hn` if that's less.
 Logins count as changes. While a lock shuts out readers of the sessions or the accounts, 64 of operators'
 requests wait, and the rest get 503.
 
@@ -223,8 +223,8 @@ but not what they do, so each one stops at the SQL. They also trust Stet's serve
   it holds a permit, and only if the cache had nothing for the edition that it last read. It then gives
   the cache what it built.
 - A poll only reaches the database through the reader that's kept for polls.
-- A route that writes, which includes logins and renewals, only succeeds under a limit on how many may run
-  at once. That those limits leave room for polls is only tested.
+- A renewal only succeeds under a limit on how many may run at once. So does any other request that writes
+  and goes through `changes.Limited`. That they all do, and that the limits leave room for polls, is only tested.
 
 **Only tested**
 - That a snapshot's targets are those of its version, and that each write makes a new version. Tests
@@ -290,7 +290,8 @@ start several copies of the server with new admins at once.
 - The function that works out `seconds_left` rounds up, and never goes below 0.
 
 **Only tested**
-- That every accepted renewal records a heartbeat, and that its reply lists the targets that were read.
+- That every accepted renewal records a heartbeat, and that its reply lists the targets that were read. That
+  a rehearsal's is no machine's.
 - That the search finds just the leases that have run out, and so that nothing expires early or late, and
   that a heartbeat makes no version. Generated registrations, renewals, waits and outages are compared
   with a plain list. A script has machines renew just as two copies expire their targets.
