@@ -1,7 +1,9 @@
 # Notes
 
 ## Open questions
-None.
+- Is it acceptable that a lock on the table `uptime` counts as an outage, though renewals get through? Rule 18
+  says that it's none, but no copy can then record whether it's up. Keeping a crashed machine's targets for
+  longer seemed safer than risking healthy ones.
 
 ## Rules that must always hold
 1. A client is only sent to the lowest-numbered tier that has a live target.

@@ -29,7 +29,7 @@ the names that it answers to. In another shell:
     api /services/web/targets/10.0.0.5/443 -X DELETE --oauth2-bearer $key
 
 Each copy opens up to `SQL_POOL` connections to Postgres (16 unless you set it), 4 more that are kept
-for polls of the listing, and 9 for leases and keys. Postgres's `max_connections` has to allow for all of them. A
+for polls of the listing, and 9 for leases and keys. Postgres's `max_connections` has to allow for them all. A
 poll is answered from what's committed, however many changes are unfinished or waiting. Only a lock that
 shuts out all readers, as a `truncate` does, can delay it.
 
@@ -295,9 +295,9 @@ start several copies of the server with new admins at once.
 - That the search finds just the leases that have run out, and so that nothing expires early or late, and
   that a heartbeat makes no version. Generated registrations, renewals, waits and outages are compared
   with a plain list. A script has machines renew just as two copies expire their targets.
-- That a rehearsal fails just when a renewal would, and so that leases start afresh after an outage and at
-  no other time. Tests try a crash, a shutdown and a lost or silent database. Another locks, reindexes or
-  breaks each table in eight ways, and goes by whether real renewals were taken. Scripts check that restarting
+- That a rehearsal fails when a renewal would, and so that leases start afresh after an outage, within the
+  limits in Outages. Tests try a crash, a shutdown and a lost or silent database. Another locks, reindexes or
+  breaks six tables in eight ways, and goes by whether real renewals were taken. Scripts check that restarting
   one of two copies is no outage, and that an idle second copy doesn't hide one.
 - That a copy soon takes renewals after a failover, with fleets and failovers of several sizes.
 - That renewals don't wait behind any kind of change, and hold up neither polls nor resolutions. Scripts
