@@ -195,7 +195,7 @@ again after one of those.
 The numbers are those of the rules in NOTES.md. A proof sees which statements are sent to Postgres,
 but not what they do, so each one stops at the SQL. They also trust Stet's server library.
 
-### Resolutions (1, 2, 3, 14 and 15)
+### Resolutions (1, 2, 3 and 13)
 **Proved**
 - The choice is from the lowest-numbered tier of the targets that it's given, avoided or not.
 - It's never a target that matches an entry of this request's `avoid`. No entry is dropped, and nothing
@@ -236,7 +236,7 @@ but not what they do, so each one stops at the SQL. They also trust Stet's serve
   runs poll while every kind of change waits behind an open transaction, and a script has 200 wait.
   Another checks that the limit on changes leaves polls room when hundreds of logins wait.
 
-### Rights (6 and 16)
+### Rights (6 and 14)
 **Proved,** for every route, including any that's added later
 - Apart from expiry, a target is only changed or deleted by an operator, or by the machine that its row
   names as its owner. The caller and the row are read in the transaction that writes, which has locked the zone.
@@ -276,7 +276,7 @@ limits to lower roles.
 and removals are compared with a plain list. Other tests have admins remove each other at once, and
 start several copies of the server with new admins at once.
 
-### Leases (10 to 13, 17 and 18)
+### Leases (10 to 12)
 **Proved**
 - Only the machine that owns a target can set its lease, or remove the lease and leave the target. Its
   registration is only accepted once the lease that it gave, or the lack of one, has been sent. An
