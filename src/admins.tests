@@ -1,16 +1,12 @@
 import json
 import tasks
 import server/scenarios { Reply, TestClient, anonymous }
-import ./scenes { credentials, log_in, password_of, register, with_server }
+import ./scenes { log_in, login_status, password_of, register, with_server }
 
 with scenarios
 
 fn start_with(name: Str) {
   scenarios.start(["ADMIN_NAME={name}", "ADMIN_PASSWORD={password_of(name)}"])
-}
-
-fn login_status(name: Str) -> Int {
-  anonymous().post("/login", credentials(name, password_of(name))).status()
 }
 
 fn operators(admin: TestClient) -> List<members.Member> {
@@ -19,9 +15,7 @@ fn operators(admin: TestClient) -> List<members.Member> {
 
 fn names(admin: TestClient) -> List<Text> { operators(admin).map(each => each.name) }
 
-fn path_of(name: Str) -> Text {
-  "/operators/{anonymous().post("/login", credentials(name, password_of(name))).text_at("id")}"
-}
+fn path_of(name: Str) -> Text { "/operators/{scenes.request_login(name).text_at("id")}" }
 
 fn remove(remover: Str, name: Str) -> Int { log_in(remover).delete(path_of(name)).status() }
 

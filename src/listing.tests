@@ -2,12 +2,9 @@ import gzip
 import sql
 import tasks
 import server/scenarios { Checkpoint, Reply, anonymous, checkpoint, set_peer, wait }
-import ./scenes { by_hand, with_server }
+import ./scenes { add_web, by_hand, with_server }
 
 with scenarios
-
-const add_web: Sql =
-  "insert into target (service, host, port, priority, weight) values ('web', 'a', 80, 1, 2)"
 
 test "the listing has every target, sorted by service, host and port" {
   with_server(() => {
@@ -137,7 +134,7 @@ fn poll_after(delay: Duration) -> Int {
 test "a poll that follows a change doesn't share a build that began before it" {
   with_server([add_web], () => {
     (_, early, late) = tasks.all(
-      () => scenes.hold_up("target", () => wait(2s)),
+      () => scenes.leave_open(["lock table target"], () => wait(2s)),
       () => poll_after(500ms),
       () => {
         wait(1s)
@@ -160,7 +157,7 @@ test "polls that waited for a build share the next one, even if the zone keeps c
     since = checkpoint()
     set_peer("sql", :slow(50ms))
     (_, _, versions) = tasks.all(
-      () => scenes.hold_up("target", () => wait(2500ms)),
+      () => scenes.leave_open(["lock table target"], () => wait(2500ms)),
       () => {
         for _ in 0..30 { advance_edition() }
       },

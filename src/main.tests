@@ -1,6 +1,5 @@
 // Tests of the whole server, with several callers at once.
 import json { Json }
-import sql
 import tasks
 import server/scenarios { Reply, TestClient, anonymous, checkpoint, kill, start }
 import ./scenes { listing, with_server }
@@ -87,9 +86,7 @@ test "targets and their version outlast a restart" {
 
 test "whatever fails, a listing matches its version, and a deregistered target stays gone" {
   set_time_limit(5m)
-  add_web: Sql =
-    "insert into target (service, host, port, priority, weight) values ('web', 'a', 80, 0, 1)"
-  with_server([add_web], () => {
+  with_server([scenes.add_web], () => {
     admin = scenes.log_in("admin")
     (removal, during) = simulate(() => {
       tasks.all(() => scenes.deregister(admin, "web", "a/80"), () => listing())

@@ -1,11 +1,7 @@
 import server/scenarios { anonymous }
-import ./scenes { credentials, password_of, request_operator, with_server }
+import ./scenes { credentials, login_status, password_of, request_operator, with_server }
 
 with scenarios
-
-fn login_status(name: Str, password: Str) -> Int {
-  anonymous().post("/login", credentials(name, password)).status()
-}
 
 test "an operator needs their password to log in, and logging out ends the session" {
   with_server(() => {
@@ -35,7 +31,7 @@ test "only an admin adds, lists and removes operators" {
     expect admin.get("/operators").body == listed.body
     expect admin.delete(path).status() == 204
     expect ann.post("/logout", "").status() == 401
-    expect login_status("ann", password_of("ann")) == 401
+    expect login_status("ann") == 401
   })
 }
 
@@ -49,11 +45,11 @@ test "an admin's token alone adds nobody" {
     }
 
     expect admin.get("/operators").int_at("operators.size") == 1
-    expect login_status("eve", password_of("eve")) == 401
+    expect login_status("eve") == 401
 
     added = request_operator(admin, "eve", password_of("admin"))
     expect (added.status(), added.text_at("name"), added.int_at("role")) == (201, "eve", 0)
-    expect login_status("eve", password_of("eve")) == 200
+    expect login_status("eve") == 200
   })
 }
 
@@ -78,7 +74,7 @@ test "a new password ends the old one and its sessions" {
     change = json.object().put("password", password_of("ann")).put("new_password", "a fresh secret")
     expect ann.post("/password", change.finish()).status() == 200
     expect ann.post("/logout", "").status() == 401
-    expect login_status("ann", password_of("ann")) == 401
+    expect login_status("ann") == 401
     expect login_status("ann", "a fresh secret") == 200
   })
 }

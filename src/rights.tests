@@ -106,7 +106,7 @@ test "nothing that's sent with a machine's old key is saved once its new one is 
 
     // The registrations sign in, and then wait for the targets while the key is replaced.
     (_, statuses, saved_by_then) = tasks.all(
-      () => scenes.hold_up("target", () => wait(2s)),
+      () => scenes.leave_open(["lock table target"], () => wait(2s)),
       () => tasks.map_index(4, n => {
         wait(500ms * (n + 1))
         register(box, "web", "box/{80 + n}").status()

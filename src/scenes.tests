@@ -23,37 +23,45 @@ pub fn with_server(inserts: [Sql] = [], connections: Int = 16, scene: fn()) {
   }
 }
 
-// Changes the database behind the server's back, as someone might in psql.
-pub fn by_hand(statement: Sql) {
-  with Keys, KeyChecks = database_keys(), db.Pool = db.new_pool(), db.Db = test_db.of_scene() {
-    _ = db.execute(db.unchecked(statement))
-  }
-}
+// ## Behind the server's back
 
-// Keeps everyone else out of `table` until `meanwhile` returns, and then commits `change`.
-pub fn hold_up(table: Sql, change: Sql? = none, meanwhile: fn()) {
-  with Keys, KeyChecks = database_keys(), db.Pool = db.new_pool(), db.Db = test_db.of_scene() {
-    db.transaction_no_retry(tx => {
-      _ = tx.execute_and_count(db.unchecked("lock table {table}"))
-      meanwhile()
-      if change is some(statement) { _ = tx.execute_and_count(db.unchecked(statement)) }
-    })
-  }
-}
+pub const add_web: Sql =
+  "insert into target (service, host, port, priority, weight) values ('web', 'a', 80, 1, 2)"
 
-// Leaves a transaction open with `statements` in it until `meanwhile` returns, and then rolls back.
-pub fn leave_open(statements: [Sql], meanwhile: fn()) {
+type Ending = roll_back | commit(last_statement: Sql)
+
+// Runs `statements` in a transaction, as someone might in psql, and keeps that open until
+// `meanwhile` returns. Returns how many rows they read or wrote.
+fn in_psql(statements: [Sql], ending: Ending, meanwhile: fn()) -> Int {
   with Keys, KeyChecks = database_keys() {
     var psql = test_db.of_scene()
     psql.idle_transaction_timeout = none
     with db.Pool = db.new_pool(), db.Db = psql {
       db.transaction_no_retry(tx => {
-        for statement in statements { _ = tx.execute_and_count(db.unchecked(statement)) }
+        counts = statements.map(statement => tx.execute_and_count(db.unchecked(statement)))
         meanwhile()
-        tx.rollback()
+        match ending {
+          :roll_back => tx.rollback()
+          :commit(statement) => _ = tx.execute_and_count(db.unchecked(statement))
+        }
+
+        counts.sum()
       })
     }
   }
+}
+
+pub fn by_hand(statement: Sql) {
+  _ = in_psql([], :commit(statement), () => {})
+}
+
+// Leaves a transaction open with `statements` in it until `meanwhile` returns, and then rolls back.
+pub fn leave_open(statements: [Sql], meanwhile: fn()) {
+  _ = in_psql(statements, :roll_back, meanwhile)
+}
+
+pub fn count_rows(query: Sql) -> Int {
+  in_psql([query], :roll_back, () => {})
 }
 
 // Like `by_hand`, but the change commits while `reader` is waiting to read `table`.
@@ -68,16 +76,12 @@ pub fn interrupt<R: Copy + Owned>(table: Sql, change: Sql, reader: concurrent fn
       scenarios.wait(500ms)  // for the lock to be taken
       reader()
     },
-    () => hold_up(table, change, () => {
+    () => in_psql(["lock table {table}"], :commit(change), () => {
       expect scenarios.becomes_true(2s, () => count_rows(waiters) > 0)
     }),
   )
 
   answer
-}
-
-pub fn count_rows(query: Sql) -> Int {
-  with Keys, KeyChecks = database_keys(), db.Pool = db.new_pool() { test_db.rows(query).size }
 }
 
 // ## Operators
@@ -86,9 +90,16 @@ pub fn credentials(name: Str, password: Str) -> Text {
   json.object().put("name", name).put("password", password).finish()
 }
 
-pub fn log_in(name: Str) -> TestClient {
-  as_user(name).with_login(anonymous().post("/login", credentials(name, password_of(name))))
+// This sends the operator's usual password, unless it's given another.
+pub fn request_login(name: Str, password: Text? = none) -> Reply {
+  anonymous().post("/login", credentials(name, password else password_of(name)))
 }
+
+pub fn login_status(name: Str, password: Text? = none) -> Int {
+  request_login(name, password).status()
+}
+
+pub fn log_in(name: Str) -> TestClient { as_user(name).with_login(request_login(name)) }
 
 pub fn request_operator(admin: TestClient, name: Str, admin_password: Str) -> Reply {
   body = json.object().put("name", name).put("password", password_of(name))

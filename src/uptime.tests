@@ -5,7 +5,64 @@ import ./scenes { Fleet, hosts_at, lease, leases_of, renew, with_fleet }
 
 with scenarios
 
-type Outage = killed | stopped | database_down | database_silent | readers_shut_out(Sql)
+// What someone might do to a table by hand. The last two are committed, and later undone.
+type Meddling =
+  | long_read
+  | share_lock
+  | exclusive_lock
+  | full_lock
+  | row_locks
+  | truncation
+  | reindex
+  | reindex_behind_long_read
+  | new_index
+  | refused_writes
+  | renaming
+
+fn Meddling.around(self, table: Sql, meanwhile: fn()) {
+  long_read: Sql = "select count(*) from {table}"
+  reindex: Sql = "reindex table {table}"
+  unfinished: Sql = match self {
+    :long_read => long_read
+    :share_lock => "lock table {table} in share mode"
+    :exclusive_lock => "lock table {table} in exclusive mode"
+    :full_lock => "lock table {table}"
+    :row_locks => "select from {table} for update"
+    :truncation => "truncate {table} cascade"
+    :reindex => reindex
+    :reindex_behind_long_read => return queue_behind(long_read, reindex, meanwhile)
+    :new_index => "create index on {table} ((1))"
+    :refused_writes => {
+      scenes.by_hand("alter table {table} add constraint refuse check (false) not valid")
+      meanwhile()
+      return scenes.by_hand("alter table {table} drop constraint refuse")
+    }
+    :renaming => {
+      scenarios.allow_wrong_statements()
+      scenes.by_hand("alter table {table} rename to elsewhere")
+      meanwhile()
+      return scenes.by_hand("alter table elsewhere rename to {table}")
+    }
+  }
+
+  scenes.leave_open([unfinished], meanwhile)
+}
+
+// Leaves `open` unfinished until `meanwhile` returns, with `waiting` queued behind it.
+fn queue_behind(open: Sql, waiting: Sql, meanwhile: fn()) {
+  _ = tasks.all(
+    () => scenes.leave_open([open], () => {
+      wait(20ms)
+      meanwhile()
+    }),
+    () => {
+      wait(10ms)
+      scenes.leave_open([waiting], () => {})
+    },
+  )
+}
+
+type Outage = killed | stopped | database_down | database_silent | meddled(Meddling, Sql)
 
 fn Outage.last(self, length: Duration) {
   match self {
@@ -19,7 +76,7 @@ fn Outage.last(self, length: Duration) {
       wait(length)
       set_peer("sql", :ok)
     }
-    :readers_shut_out(lock) => scenes.leave_open([lock], () => wait(length))
+    :meddled(meddling, table) => meddling.around(table, () => wait(length))
   }
 }
 
@@ -37,8 +94,8 @@ test "every lease starts afresh after an outage, and then runs out as usual" {
       :stopped,
       :database_down,
       :database_silent,
-      :readers_shut_out("truncate target"),
-      :readers_shut_out("lock table st_key"),
+      :meddled(:truncation, "target"),
+      :meddled(:full_lock, "st_key"),
     )
 
     outage.last(each(5s, 10s))
@@ -77,7 +134,7 @@ test "nothing expires between the end of an outage and its being recorded" {
     lease_both(fleet)
     kill()
     wait(10s)
-    scenes.leave_open(["select from uptime for update"], () => {
+    Meddling.row_locks.around("uptime", () => {
       start([])
       wait(2s)
       expect hosts_at(2) == ["a", "b"] and leases_of(fleet.admin, "one") == ["a 4/4"]
@@ -128,35 +185,21 @@ fn keep_renewing(machines: [TestClient], seconds: Int, length: Duration) {
   })
 }
 
-// Leaves `open` unfinished for `length`, with `waiting` queued behind it.
-fn lock_for(length: Duration, open: Sql, waiting: Sql?) {
-  _ = tasks.all(
-    () => scenes.leave_open([open], () => wait(length)),
-    () => if waiting is some(statement) {
-      wait(10ms)
-      scenes.leave_open([statement], () => {})
-    },
-  )
-}
-
-const long_read: Sql = "select count(*) from st_key"
-
-const locks: List<(Sql, Sql?)> = [
-  (long_read, "reindex table st_key"),
-  ("reindex table st_key", none),
-  ("lock table heartbeat in share mode", none),
-]
-
 test "a reindex of the keys or a lock on the heartbeats is an outage" {
   set_time_limit(120s)
   with_fleet(fleet => {
-    (open, waiting) = each(locks)
+    outage = each(
+      Outage.meddled(:reindex_behind_long_read, "st_key"),
+      :meddled(:reindex, "st_key"),
+      :meddled(:share_lock, "heartbeat"),
+    )
+
     _ = lease(fleet.one, "a/1", 15)
     _ = lease(fleet.two, "b/1", 15)
     _ = tasks.all(
       () => keep_renewing([fleet.one], 15, 40s),
       () => {
-        lock_for(20s, open, waiting)
+        outage.last(20s)
         wait(10s)
         expect hosts_at(2) == ["a", "b"]
         wait(10s)
@@ -172,7 +215,7 @@ test "three machines keep their targets through a lock on the heartbeats" {
     for machine in machines { _ = lease(machine, "{machine.name}/1", 15) }
     _ = tasks.all(
       () => keep_renewing(machines, 15, 40s),
-      () => lock_for(20s, "lock table heartbeat in share mode", none),
+      () => Meddling.share_lock.around("heartbeat", () => wait(20s)),
     )
 
     expect hosts_at(3) == ["one", "three", "two"]
@@ -181,7 +224,7 @@ test "three machines keep their targets through a lock on the heartbeats" {
 
 test "a long read of the keys is no outage" {
   with_fleet(fleet => {
-    scenes.leave_open([long_read], () => {
+    Meddling.long_read.around("st_key", () => {
       _ = lease(fleet.one, "a/1", 15)
       _ = lease(fleet.two, "b/1", 5)
       _ = tasks.all(
@@ -200,41 +243,6 @@ test "a long read of the keys is no outage" {
 // ## Whatever the reason
 
 const tables: List<Sql> = ["st_key", "heartbeat", "target", "lease", "machine", "zone"]
-
-// What someone might do to a table by hand. The last two are committed, and later undone.
-type Meddling =
-  | share_lock
-  | exclusive_lock
-  | full_lock
-  | row_locks
-  | reindex
-  | new_index
-  | refused_writes
-  | renaming
-
-fn Meddling.around(self, table: Sql, meanwhile: fn()) {
-  unfinished: Sql = match self {
-    :share_lock => "lock table {table} in share mode"
-    :exclusive_lock => "lock table {table} in exclusive mode"
-    :full_lock => "lock table {table}"
-    :row_locks => "select from {table} for update"
-    :reindex => "reindex table {table}"
-    :new_index => "create index on {table} ((1))"
-    :refused_writes => {
-      scenes.by_hand("alter table {table} add constraint refuse check (false) not valid")
-      meanwhile()
-      return scenes.by_hand("alter table {table} drop constraint refuse")
-    }
-    :renaming => {
-      scenarios.allow_wrong_statements()
-      scenes.by_hand("alter table {table} rename to elsewhere")
-      meanwhile()
-      return scenes.by_hand("alter table elsewhere rename to {table}")
-    }
-  }
-
-  scenes.leave_open([unfinished], meanwhile)
-}
 
 // This has no list of what stops renewals. It sends them, and goes by whether they were taken.
 test "leases start afresh if renewals couldn't be taken, and otherwise they run out on time" {

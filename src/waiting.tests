@@ -99,7 +99,7 @@ fn Change.send(self, admin: TestClient, machine: TestClient) -> Reply {
     :enroll => scenes.enroll(admin, machine.name, ["mail"])
     :rekey => scenes.request_key(admin, machine.name)
     :remove => admin.delete("/machines/{machine.name}")
-    :log_in => anonymous().post("/login", scenes.credentials("admin", scenes.password_of("admin")))
+    :log_in => scenes.request_login("admin")
   }
 }
 

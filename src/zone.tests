@@ -5,19 +5,14 @@ import ./scenes { interrupt, with_server }
 
 with scenarios
 
+// No helper can open the database for this, since its `with` wouldn't apply to a closure.
 fn read_snapshot() -> Snapshot {
-  with Keys, keys.KeyChecks = scenes.database_keys(),
-      db.Pool = db.new_pool(),
-      db.Db = test_db.of_scene() {
-    snapshot()
-  }
+  with Keys, keys.KeyChecks = scenes.database_keys(), db.Db = test_db.of_scene() { snapshot() }
 }
 
 // Holding up each table in turn puts the commit between the two reads, whichever of them is first.
 test "a snapshot is wholly from before a change that commits between its reads, or wholly after" {
-  add_web: Sql =
-    "insert into target (service, host, port, priority, weight) values ('web', 'a', 80, 1, 2)"
-  with_server([add_web], () => {
+  with_server([scenes.add_web], () => {
     before = read_snapshot()
     during =
       interrupt(each("zone", "target"), "update target set weight = 9", () => read_snapshot())
