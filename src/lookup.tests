@@ -157,6 +157,15 @@ test "a target is avoided however its host is spelled, and the value may be perc
   })
 }
 
+test "a row that's spelled by hand can be resolved and avoided, but not deregistered" {
+  with_server(["insert into target values ('db', 'DB1.Internal', 1, 0, 1)"], () => {
+    expect scenes.resolve("db") == "DB1.Internal"
+    expect scenes.deregister(scenes.log_in("admin"), "db", "DB1.Internal/1").status() == 404
+    refusal = ask("avoid=db1.internal:1", "db")
+    expect (refusal.status(), refusal.text_at("code")) == (404, "all_avoided")
+  })
+}
+
 test "an entry that matches nothing is harmless, and so are other parameters" {
   with_web(["a/1"], () => {
     _ = register(scenes.log_in("admin"), "api", "b/1")

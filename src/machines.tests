@@ -30,6 +30,23 @@ test "an operator enrolls, changes and removes a machine" {
   })
 }
 
+test "machines are listed in pages of 1,000" {
+  fill: Sql = """
+    insert into machine (name, services)
+    select 'm' || lpad(n::text, 4, '0'), array['web'] from generate_series(1, 1001) n
+    """
+
+  with_server([fill], () => {
+    admin = scenes.log_in("admin")
+    first = admin.get("/machines")
+    expect json.decode<List<Machine>>(first.json_at("items")).map(machine => copy machine.name)
+      == List.filled_by(1_000, n => "m{(n + 1).zero_pad(4)}")
+
+    last = admin.get("/machines?after={first.text_at("next")}")
+    expect last.body == `{"items":[{"name":"m1001","services":["web"]}]}`
+  })
+}
+
 test "a late retry of a removal that found nothing leaves a newer machine alone" {
   with_server(() => {
     admin = scenes.log_in("admin")
@@ -39,6 +56,19 @@ test "a late retry of a removal that found nothing leaves a newer machine alone"
     box = scenes.add_machine(admin, "box", ["web"])
     expect retrying.delete("/machines/box").status() == 404
     expect scenes.register(box, "web", "box/80").status() == 200
+  })
+}
+
+test "a late retry of a refused request for a key is carried out, and ends a newer key" {
+  with_server(() => {
+    admin = scenes.log_in("admin")
+    retrying = admin.with_header("idempotency-key", "k")
+    expect request_key(retrying, "late").status() == 404
+
+    late = scenes.add_machine(admin, "late", ["web"])
+    expect scenes.renew(late).status() == 200
+    expect request_key(retrying, "late").status() == 201
+    expect scenes.renew(late).status() == 401
   })
 }
 

@@ -58,6 +58,16 @@ test "a refused change leaves the zone as it was" {
   })
 }
 
+test "a body may have 65,536 bytes, and no more" {
+  with_server(() => {
+    admin = scenes.log_in("admin")
+    for (size, status) in [(65_536, 200), (65_537, 413)] {
+      body = `{"priority":0,"weight":1}`.pad_end(size)
+      expect admin.put("/services/web/targets/a/1", body).status() == status
+    }
+  })
+}
+
 test "a late retry of a registration doesn't bring a deregistered target back" {
   with_server(() => {
     admin = scenes.log_in("admin")

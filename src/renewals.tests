@@ -36,6 +36,21 @@ test "a renewal shows which targets a machine has lost, and doesn't bring them b
   })
 }
 
+test "renewals keep a machine's old address alive until it deregisters that" {
+  with_fleet(fleet => {
+    for target in ["old/1", "new/1"] { _ = lease(fleet.one, target, 3) }
+    for _ in 0..7 {
+      wait(1s)
+      _ = renew(fleet.one)
+    }
+
+    expect scenes.hosts_at(2) == ["new", "old"]
+    expect scenes.deregister(fleet.one, "web", "old/1").int_at("version") == 3
+    reply = renew(fleet.one)
+    expect (reply.int_at("targets.size"), reply.text_at("targets.0.host")) == (1, "new")
+  })
+}
+
 test "each renewal counts, even under one idempotency key or several at once" {
   with_fleet(fleet => {
     _ = lease(fleet.one, "a/1", 30)

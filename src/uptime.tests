@@ -288,6 +288,53 @@ test "a lock on one machine's heartbeat is no outage, and doesn't cost it its ta
   })
 }
 
+test "deleting the heartbeat that rehearsals write is no outage" {
+  with_fleet(fleet => {
+    since = scenarios.checkpoint()
+    _ = lease(fleet.one, "a/1", 3)
+    for _ in 0..8 {
+      wait(700ms)
+      scenes.by_hand("delete from heartbeat where machine_id = 0")
+    }
+
+    wait(400ms)
+    expect hosts_at(2) == [] and not since.was_logged("can't take renewals")
+  })
+}
+
+// ## The exceptions
+
+test "a lock on the record of uptime is an outage, though renewals get through" {
+  with_fleet(fleet => {
+    _ = lease(fleet.one, "a/1", 4)
+    Meddling.share_lock.around("uptime", () => {
+      for _ in 0..4 {
+        wait(2s)
+        expect renew(fleet.two.with_timeout(1s)).status() == 200
+      }
+    })
+
+    wait(2s)
+    expect hosts_at(1) == ["a"]
+    wait(5s)
+    expect hosts_at(2) == []
+  })
+}
+
+test "repeated outages keep a crashed machine's target for as long as they go on" {
+  with_fleet(fleet => {
+    _ = lease(fleet.one, "a/1", 5)
+    for _ in 0..3 {
+      Outage.meddled(:full_lock, "lease").last(3s)
+      wait(2s)
+    }
+
+    expect hosts_at(1) == ["a"]
+    wait(6s)
+    expect hosts_at(2) == []
+  })
+}
+
 // ## Failovers
 
 // Another copy may end the outage as soon as the database is back. So for its machines to be safe,
