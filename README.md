@@ -224,7 +224,7 @@ but not what they do, so each one stops at the SQL. They also trust Stet's serve
   the cache what it built.
 - A poll only reaches the database through the reader that's kept for polls.
 - A renewal only succeeds under a limit on how many may run at once. So does any other request that writes
-  and goes through `changes.Limited`. That they all do, and that the limits leave room for polls, is only tested.
+  and goes through `shares.Limited`. That they all do, and that the limits leave room for polls, is only tested.
 
 **Only tested**
 - That a snapshot's targets are those of its version, and that each write makes a new version. Tests

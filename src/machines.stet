@@ -14,17 +14,17 @@ import server/owned
 import server/row
 import server/verbs { Verbs }
 import ./access { accounts }
-import ./changes
 import ./leases
 import ./names { MachineName, Service }
 import ./registry
 import ./retries
+import ./shares
 import ./target { Lease, Target }
 
 pub fn add_routes(edit router: http.Router<Text>) {
   router.read("GET /machines", list_machines)
   router.read("GET /machines/:name/targets", list_targets)
-  router.with(changes.options, group => {
+  router.with(shares.long_slot, group => {
     group.change("PUT /machines/:name", enroll)
     group.change("DELETE /machines/:name", remove)
   })

@@ -19,7 +19,6 @@ import server/slots
 import ./access
 import ./admins
 import ./callers
-import ./changes
 import ./database
 import ./expiry
 import ./leases
@@ -32,6 +31,7 @@ import ./polls
 import ./registry
 import ./rehearsals
 import ./renewals
+import ./shares
 import ./uptime
 import ./zone
 
@@ -143,7 +143,7 @@ claim before listing.Cache.keep(_, kept) inside semaphore.with_permit {
 }
 
 // A renewal takes the same kind of slot as a poll, so each one is counted. So is each change, by
-// `changes.Limited`.
+// `shares.Limited`.
 claim before renewals.Heartbeats.renew(_) inside slots.try_run { true }
 
 // ## The server
@@ -186,10 +186,10 @@ fn serve(
           host,
           port,
           http_config,
-          request => callers.identify(request, sign_in_by_key(request)),
+          request => shares.sign_in(request, sign_in_by_key, callers.by_session),
           http.json_errors,
           add_routes,
-          order: changes.Limited {},
+          order: shares.Limited {},
         )
       }
     })

@@ -8,8 +8,8 @@ import server/members
 import server/members_sql
 import server/verbs { Verbs }
 import ./access { accounts }
-import ./changes
 import ./retries
+import ./shares
 
 pub fn add_routes(edit router: http.Router<Text>) {
   router.with(members.slow, group => {
@@ -19,7 +19,7 @@ pub fn add_routes(edit router: http.Router<Text>) {
   })
 
   router.read("GET /operators", list_operators)
-  router.with(changes.options, group => {
+  router.with(shares.long_slot, group => {
     group.write("POST /logout", log_out)
     group.change("DELETE /operators/:id", remove_operator)
   })

@@ -9,17 +9,17 @@ import server/http { Attempt, SignedIn }
 import server/row
 import server/verbs { Verbs }
 import ./access { LockedTargets }
-import ./changes
 import ./leases
 import ./names { TargetKey }
 import ./quota { Usage }
 import ./retries
 import ./rights { Actor }
+import ./shares
 import ./target { Lease, Priority, Weight }
 import ./zone
 
 pub fn add_routes(edit router: http.Router<Text>) {
-  router.with(http.Options { ..changes.options, caller_kinds: ["_", "device"] }, group => {
+  router.with(http.Options { ..shares.long_slot, caller_kinds: ["_", "device"] }, group => {
     group.change("PUT /services/:service/targets/:host/:port", register)
     group.change("DELETE /services/:service/targets/:host/:port", deregister)
   })

@@ -6,6 +6,7 @@ import server/http
 import ./callers
 import ./renewals { Heartbeats, time_for_step }
 import ./rounds
+import ./shares
 
 // This isn't part of the job that expires leases, or one that waits behind a change would be taken
 // for an outage.
@@ -22,7 +23,7 @@ pub data Runner {}
 
 pub Runner is Job {
   fn run(self) -> Job.run {
-    rounds.repeat("take renewals", () => renewals.leave_room_for_polls(rehearse))
+    rounds.repeat("take renewals", () => shares.as_renewal(rehearse))
     :stopped
   }
 }

@@ -1,26 +1,22 @@
-// Machines renew their leases here. A renewal takes none of the locks, connections or slots that a
-// change holds while it waits, or else one stuck transaction would let every lease run out.
+// Machines renew their leases here. A renewal needs none of the locks or connections that a change
+// holds while it waits, and has slots that no change can take (shares.stet). Otherwise one stuck
+// transaction would let every lease run out.
 import error
 import format { Flat }
 import json { Json }
 import tasks
 import server/db { Db }
 import server/http { SignedIn }
-import server/slots
 import server/verbs { Verbs }
-import ./changes
 import ./leases { Held }
+import ./shares
 import ./target { Lease, Target }
 import ./uptime
 
 pub fn add_routes(edit router: http.Router<Text>) {
-  // With a time limit it runs in a long slot, so renewals that wait leave resolutions the short
-  // ones.
-  options = http.Options { time_limit: 30s, caller_kinds: ["device"] }
+  options = http.Options { ..shares.long_slot, caller_kinds: ["device"] }
   router.with(options, group => group.write("POST /renew", serve_renewal))
 }
-
-pub fn is_renewal(request: http.Request) -> Bool { request.path == "/renew" }
 
 // ## Connections of their own
 
@@ -75,18 +71,6 @@ pub Recorder is Heartbeats {
 
 pub fn interrupted() -> error.Error { error.new(503, "The renewal was interrupted.", code: "busy") }
 
-// ## Slots
-
-// Renewals take the same slots as polls, and keep them for as long as a lock shuts out all readers.
-// An eighth are theirs alone, and they may use any that changes could.
-pub fn leave_room_for_polls<R>(step: fn() -> R fails error.Error) -> R {
-  capacity = http.capacity() else panic("the server is running")
-  own = slots.Limit { name: "renewals", max_per_key: capacity.max_long_running / 8 }
-  if slots.try_run(own, "all", step) is some(done) { return done }
-  slots.try_run(changes.limit(), "all", step)
-    else fail error.new(503, "Too many renewals are waiting.", code: "busy")
-}
-
 // ## Renewing
 
 data Renewed { target: Flat<Target>, lease: Lease? }
@@ -98,7 +82,7 @@ fn serve_renewal(caller: SignedIn<Text>) -> RenewedList {
   claim never uses Db.write except [leases.record_heartbeat]
   claim never uses Db except [Recorder.renew]
 
-  targets = match take leave_room_for_polls(() => Heartbeats.renew(caller)) {
+  targets = match take shares.as_renewal(() => Heartbeats.renew(caller)) {
     :ok(targets) => targets
     :failed(e) => fail e
     :timed_out | :canceled | :malformed => fail interrupted()
