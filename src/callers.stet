@@ -2,24 +2,14 @@
 // works on a route that lists the kind "device", so on any other, a SignedIn is an operator.
 import server/api_keys_sql
 import server/auth
-import server/db
 import server/http
 import server/members_sql
 import ./access { accounts }
 import ./leases
-import ./renewals
-
-// Signing in also records when a key was last used, so keys have connections that no change can
-// take. If the key is locked, the library would hold one for 50 ms before it gave up on that, which
-// is too long for hundreds of renewals a second.
-pub fn open_database() -> db.Database {
-  var database = renewals.open_database(max_connections: 4)
-  database.lock_timeout = 1ms
-  database
-}
+import ./pools
 
 pub fn by_key(request: http.SignInRequest) -> auth.SignIn<Text> {
-  renewals.get_past_silence(() => {
+  pools.get_past_silence(() => {
     found = api_keys_sql.by_api_key(request.bearer(), members_sql.account_of)
     if found is :failed(e) { fail e }
     found

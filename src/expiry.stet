@@ -14,8 +14,8 @@ pub fn add_job(edit router: http.Router<Text>) {
   router.background(() => { _ = Job.run() })
 }
 
-// This is a port so that main can give it the connections that are kept for renewals. On the
-// others, it would queue behind every waiting change.
+// This is a port so that main can give it the pool for leases. In the general one, it would queue
+// behind every waiting change.
 pub port Job {
   run() keeps within forever -> stopped
 }

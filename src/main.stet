@@ -28,6 +28,7 @@ import ./machines
 import ./names { TargetKey }
 import ./operators
 import ./polls
+import ./pools
 import ./registry
 import ./rehearsals
 import ./renewals
@@ -165,28 +166,28 @@ fn add_routes(edit router: http.Router<Text>) {
   router.health("/healthz", () => true)
 }
 
-// `sign_in_by_key` uses the `Db` from where it's written, and is meant to miss the one in here.
+// This opens the general pool, for whatever `main` hasn't given a pool of its own.
 fn serve(
   host: Host,
   port: net.Port,
   http_config: http.Config,
-  sign_in_by_key: fn(http.SignInRequest) -> auth.SignIn<Text>,
+  find_key: fn(http.SignInRequest) -> auth.SignIn<Text>,
 ) {
-  // Every change to a target writes the zone's row, so they queue for its lock instead of
-  // conflicting.
-  var opened = db.open_from_settings(db.all_read_committed())
-  opened.migrate<database.Migrations>()
-  with Db = opened { admins.add_from_env() }
+  with db.Pool = db.new_pool(),
+      listing.Listings = listing.Cache.new(),
+      listing.BuildTurn = semaphore.Semaphore.new(1) {
+    var general = pools.open(:general)
+    general.migrate<database.Migrations>()
+    with Db = general { admins.add_from_env() }
 
-  // The cores share what's created above. Each has its own copy of what's created inside this call.
-  with listing.Listings = listing.Cache.new(), listing.BuildTurn = semaphore.Semaphore.new(1) {
+    // The cores share what's created above. Each has its own copy of what's created in this call.
     cores.each(config.core_count(port), _ => {
-      with Db = opened, session.Sessions = session_sql.in_db() {
+      with Db = general, session.Sessions = session_sql.in_db() {
         http.serve(
           host,
           port,
           http_config,
-          request => shares.sign_in(request, sign_in_by_key, callers.by_session),
+          request => shares.sign_in(request, find_key, callers.by_session),
           http.json_errors,
           add_routes,
           order: shares.Limited {},
@@ -206,21 +207,21 @@ fn main() {
   // Check the settings first, since a migration can't be undone.
   http_config.validate(host)
 
-  // A provider uses the ports from outside its own `with`, so polls get the first of these pools,
-  // leases get the next, keys the third, and everything else gets the last. Two databases in one
-  // pool would share its limit.
-  with db.Pool = db.new_pool(), Db = polls.open_database(), polls.Committed = polls.Reader {} {
-    with db.Pool = db.new_pool(),
-        Db = renewals.open_database(),
-        renewals.Heartbeats = renewals.Recorder {},
-        expiry.Job = expiry.Runner {} {
-      with db.Pool = db.new_pool(),
-          Db = callers.open_database(),
-          rehearsals.Job = rehearsals.Runner {} {
-        with db.Pool = db.new_pool() {
-          serve(host, port, http_config, request => callers.by_key(request))
-        }
-      }
-    }
+  // Each pool is followed by what uses it. This one is for polls.
+  with db.Pool = db.new_pool(),
+      Db = pools.open(:polls),
+      polls.Committed = polls.Reader {},
+      // This one is for leases.
+      db.Pool = db.new_pool(),
+      Db = pools.open(:leases),
+      renewals.Heartbeats = renewals.Recorder {},
+      expiry.Job = expiry.Runner {},
+      // This one is for keys.
+      db.Pool = db.new_pool(),
+      Db = pools.open(:keys),
+      rehearsals.Job = rehearsals.Runner {} {
+    // A port can't return a `SignIn`, so the lookup of keys gets its pool by being named here.
+    // allow(unused-provider): it keeps the pool for keys, whichever one `serve` opens
+    serve(host, port, http_config, callers.by_key)
   }
 }

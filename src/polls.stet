@@ -1,19 +1,9 @@
 // Polls read the zone over connections of their own. A change holds a connection while it waits for
 // a lock, and so can signing in, so either could use up any pool that it shared with them.
 import error
-import server/db
 import ./zone { Edition, Snapshot }
 
-// One build runs at a time, and the reads of an edition are short and share their round trips.
-const max_connections = 4
-
-pub fn open_database() -> db.Database {
-  var database = db.open_from_settings(db.all_read_committed())
-  database.set_max_connections(max_connections)
-  database
-}
-
-// This is a port so that main can give it a pool that no handler sees.
+// This is a port so that main can give it the pool for polls, which no handler sees.
 pub port Committed {
   edition() within forever -> ok(Edition) | failed(error.Error)
   snapshot() within forever -> ok(Snapshot) | failed(error.Error)

@@ -4,7 +4,8 @@
 import tasks
 import server/http
 import ./callers
-import ./renewals { Heartbeats, time_for_step }
+import ./pools { time_for_step }
+import ./renewals { Heartbeats }
 import ./rounds
 import ./shares
 
@@ -14,7 +15,7 @@ pub fn add_job(edit router: http.Router<Text>) {
   router.background(() => { _ = Job.run() })
 }
 
-// This is a port so that main can give it the connections that are kept for keys.
+// This is a port so that main can give it the pool for keys.
 pub port Job {
   run() keeps within forever -> stopped
 }

@@ -9,6 +9,7 @@ import server/db { Db }
 import server/http { SignedIn }
 import server/verbs { Verbs }
 import ./leases { Held }
+import ./pools { time_for_step }
 import ./shares
 import ./target { Lease, Target }
 import ./uptime
@@ -20,26 +21,7 @@ pub fn add_routes(edit router: http.Router<Text>) {
 
 // ## Connections of their own
 
-pub fn open_database(max_connections: Int = 5) -> db.Database {
-  var database = db.open_from_settings(db.all_read_committed())
-  database.set_max_connections(max_connections)
-  database
-}
-
-// A step takes milliseconds, unless it's waiting for a lock or its connection has gone silent.
-pub const time_for_step = 1s
-
-// The library takes 5 to 10 seconds to notice a silent connection, which a short lease can't spare,
-// but it closes one whose call runs out of time. The second try may wait, as for a lock.
-pub fn get_past_silence<R>(step: fn() -> R fails error.Error) -> R {
-  tasks.limit_waits(time_for_step, step) catch e {
-    if e.status < 500 { fail e }
-    step()
-  }
-}
-
-// This is a port so that main can give it a pool that no other handler sees. A port can't return a
-// `SignIn`, so main passes `callers.by_key` in a closure instead.
+// This is a port so that main can give it the pool for leases, which no other handler sees.
 pub port Heartbeats {
   renew(caller: SignedIn<Text>) keeps within forever -> ok(List<Held>) | failed(error.Error)
 
@@ -53,7 +35,7 @@ pub Recorder is Heartbeats {
   fn renew(self, caller: SignedIn<Text>) -> Heartbeats.renew {
     claim if result is :ok(held) { leases.renew returned held }
 
-    :ok(get_past_silence(() => leases.renew(caller)) catch e { return :failed(e) })
+    :ok(pools.get_past_silence(() => leases.renew(caller)) catch e { return :failed(e) })
   }
 
   fn record_uptime(self) -> Heartbeats.record_uptime {
