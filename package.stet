@@ -9,9 +9,10 @@ limits src/main.stet
   only src/access may use server/tables
   nobody may use db.unchecked
 
-  // Every write to a target goes through the registry's checks, and every key through an operator.
+  // Apart from expiry, every write to a target goes through the registry's checks. Every key is
+  // issued by an operator.
   only src/registry may use src/access.lock_targets_as
-  only src/access, src/registry may use src/access.lock_targets
+  only src/access, src/expiry may use src/access.lock_targets
   only src/machines may use server/api_keys_sql.add
   only src/callers may use server/api_keys_sql.list_device_keys
 

@@ -67,10 +67,10 @@ claim before registry.delete_of_machine(_, _, _, _) inside db.change {
 
 // The server itself only deletes targets that it has just found to be expired, with the zone
 // locked. It never sends an empty delete, which would make a version.
-claim before registry.delete_expired(_, _, expired) inside db.transaction {
+claim before expiry.delete_expired(_, _, expired) inside db.transaction {
   not expired.is_empty()
     and access.lock_targets returned _
-    and any registry.find_expired(_, _) returned (found, _) { found == expired }
+    and any expiry.find_expired(_, _) returned (found, _) { found == expired }
 }
 
 // A lease is only set or removed by the machine that owns the target, or has just added it.
@@ -84,21 +84,14 @@ claim before registry.set_lease(_, _, key, owner, _) inside db.change {
   }
 }
 
-// Nothing but a renewal writes a machine's heartbeat.
-claim never uses leases.record_heartbeat except [renewals.Recorder.renew]
-
-// A copy only records that it's up at the end of a rehearsal.
-claim never uses uptime.record except [renewals.Recorder.record_uptime]
-claim never uses renewals.Recorder.record_uptime except [rehearsals.rehearse]
-
-// No other statement writes. Those outside the registry can't change the targets (package.stet).
+// No other statement writes. Only the registry's and expiry's can change targets (package.stet).
 claim never uses Db.write except [
   registry.insert,
   registry.update,
   registry.delete,
   registry.delete_of_machine,
-  registry.delete_expired,
   registry.set_lease,
+  expiry.delete_expired,
   access.lock_for_delete,
   leases.record_heartbeat,
   leases.rehearse,
@@ -108,6 +101,15 @@ claim never uses Db.write except [
   admins.next_role,
   uptime.record,
 ]
+
+// ## Heartbeats and uptime
+
+// Nothing but a renewal writes a machine's heartbeat.
+claim never uses leases.record_heartbeat except [renewals.Recorder.renew]
+
+// A copy only records that it's up at the end of a rehearsal.
+claim never uses uptime.record except [renewals.Recorder.record_uptime]
+claim never uses renewals.Recorder.record_uptime except [rehearsals.rehearse]
 
 // ## Who adds and removes credentials
 
@@ -142,6 +144,8 @@ claim before listing.build(_) inside semaphore.with_permit { listing.Cache.fresh
 claim before listing.Cache.keep(_, kept) inside semaphore.with_permit {
   any listing.build(_) returned built { identical(built, kept) }
 }
+
+// ## Slots
 
 // A renewal takes the same kind of slot as a poll, so each one is counted. So is each change, by
 // `shares.Limited`.
