@@ -14,7 +14,7 @@ limits src/main.stet
   only src/registry may use src/access.lock_targets_as
   only src/access, src/expiry may use src/access.lock_targets
   only src/machines may use server/api_keys_sql.add
-  only src/callers may use server/api_keys_sql.list_device_keys
+  only src/rehearsals may use server/api_keys_sql.list_device_keys
 
   // Only adding an admin sets a role, or goes round the library's comparison of roles.
   only src/admins may use members.set_role, members.allowed_by_app, src/access.latest_admin

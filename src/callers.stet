@@ -5,7 +5,6 @@ import server/auth
 import server/http
 import server/members_sql
 import ./access { accounts }
-import ./leases
 import ./pools
 
 pub fn by_key(request: http.SignInRequest) -> auth.SignIn<Text> {
@@ -17,9 +16,6 @@ pub fn by_key(request: http.SignInRequest) -> auth.SignIn<Text> {
     :failed(e)
   }
 }
-
-// Reads the table of keys, as a lookup does. It finds none.
-pub fn rehearse() { _ = api_keys_sql.list_device_keys("{leases.stand_in}") }
 
 pub fn by_session(request: http.SignInRequest) -> auth.SignIn<Text> {
   members_sql.identify_caller(request, accounts)

@@ -73,19 +73,6 @@ pub fn renew(caller: SignedIn<Text>) -> List<Held> {
   held_by(machine_id)
 }
 
-// No machine has this id, since theirs start at 1.
-pub const stand_in = 0
-
-// Writes and reads what `renew` does, but saves no lease. The row is added if it's missing, or
-// tidying the table by hand would look like an outage that never ended.
-pub fn rehearse() {
-  _ = db.must_change("""
-    insert into {access.heartbeats()} (machine_id) values ({stand_in})
-    on conflict (machine_id) do update set renewed_at = clock_timestamp()
-    """)
-  _ = held_by(stand_in)
-}
-
 pub fn seconds_left(time_left: Duration) -> Int {
   claim if time_left <= 0s { result == 0 }
   claim if time_left > 0s {

@@ -21,6 +21,7 @@ import ./admins
 import ./callers
 import ./database
 import ./expiry
+import ./jobs
 import ./leases
 import ./listing
 import ./lookup
@@ -94,7 +95,7 @@ claim never uses Db.write except [
   expiry.delete_expired,
   access.lock_for_delete,
   leases.record_heartbeat,
-  leases.rehearse,
+  rehearsals.renew_stand_in,
   machines.upsert,
   machines.set_key,
   machines.delete,
@@ -108,8 +109,11 @@ claim never uses Db.write except [
 claim never uses leases.record_heartbeat except [renewals.Recorder.renew]
 
 // A copy only records that it's up at the end of a rehearsal.
-claim never uses uptime.record except [renewals.Recorder.record_uptime]
-claim never uses renewals.Recorder.record_uptime except [rehearsals.rehearse]
+claim never uses uptime.record except [rehearsals.finish_rehearsal]
+
+claim before rehearsals.finish_rehearsal() inside rehearsals.rehearse {
+  rehearsals.read_keys returned _
+}
 
 // ## Who adds and removes credentials
 
@@ -219,11 +223,12 @@ fn main() {
       db.Pool = db.new_pool(),
       Db = pools.open(:leases),
       renewals.Heartbeats = renewals.Recorder {},
-      expiry.Job = expiry.Runner {},
+      jobs.Step = expiry.Sweep {},
+      jobs.Step = rehearsals.LeaseStep {},
       // This one is for keys.
       db.Pool = db.new_pool(),
       Db = pools.open(:keys),
-      rehearsals.Job = rehearsals.Runner {} {
+      jobs.Step = rehearsals.KeyStep {} {
     // A port can't return a `SignIn`, so the lookup of keys gets its pool by being named here.
     // allow(unused-provider): it keeps the pool for keys, whichever one `serve` opens
     serve(host, port, http_config, callers.by_key)

@@ -4,15 +4,13 @@
 import error
 import format { Flat }
 import json { Json }
-import tasks
 import server/db { Db }
 import server/http { SignedIn }
 import server/verbs { Verbs }
 import ./leases { Held }
-import ./pools { time_for_step }
+import ./pools
 import ./shares
 import ./target { Lease, Target }
-import ./uptime
 
 pub fn add_routes(edit router: http.Router<Text>) {
   options = http.Options { ..shares.long_slot, caller_kinds: ["device"] }
@@ -24,9 +22,6 @@ pub fn add_routes(edit router: http.Router<Text>) {
 // This is a port so that main can give it the pool for leases, which no other handler sees.
 pub port Heartbeats {
   renew(caller: SignedIn<Text>) keeps within forever -> ok(List<Held>) | failed(error.Error)
-
-  // Records that this copy is up, if it gets through a rehearsal of `renew`.
-  record_uptime() keeps within forever -> ok | failed(error.Error)
 }
 
 pub data Recorder {}
@@ -37,21 +32,7 @@ pub Recorder is Heartbeats {
 
     :ok(pools.get_past_silence(() => leases.renew(caller)) catch e { return :failed(e) })
   }
-
-  fn record_uptime(self) -> Heartbeats.record_uptime {
-    claim before uptime.record() { leases.rehearse returned _ }
-
-    {
-      tasks.limit_waits(time_for_step, leases.rehearse)
-      tasks.limit_waits(time_for_step, uptime.record)
-      :ok
-    } catch e {
-      :failed(e)
-    }
-  }
 }
-
-pub fn interrupted() -> error.Error { error.new(503, "The renewal was interrupted.", code: "busy") }
 
 // ## Renewing
 
@@ -67,7 +48,8 @@ fn serve_renewal(caller: SignedIn<Text>) -> RenewedList {
   targets = match take shares.as_renewal(() => Heartbeats.renew(caller)) {
     :ok(targets) => targets
     :failed(e) => fail e
-    :timed_out | :canceled | :malformed => fail interrupted()
+    :timed_out | :canceled | :malformed =>
+      fail error.new(503, "The renewal was interrupted.", code: "busy")
   }
 
   RenewedList {

@@ -3,7 +3,6 @@
 // records is an outage.
 import sql
 import server/db
-import server/row
 import ./access
 
 // A gap of 5 seconds has to count. A shorter one could use up a short lease too.
@@ -20,22 +19,7 @@ pub fn up_since() -> sql.Fragment<Since> {
     """
 }
 
-// Finds a lock that shuts out readers of a table that renewals use, or of one of its indexes. One
-// that's still waiting to be granted counts, since readers queue behind it. A rehearsal could miss
-// an index's, because a statement whose plan is cached only locks the indexes that it uses.
-fn are_renewals_shut_out() -> Bool {
-  row.required(db.one<Bool>("""
-    select exists (
-      select from pg_locks join pg_database on pg_database.oid = database
-        left join pg_index on indexrelid = relation
-      where datname = current_database() and mode = 'AccessExclusiveLock' and locktype = 'relation'
-        and coalesce(indrelid, relation)
-          = any('\{st_key, heartbeat, target, lease, uptime}'::regclass[]))
-    """))
-}
-
 pub fn record() {
-  if are_renewals_shut_out() { return }
   _ = db.must_change(
     "update {access.uptime()} set resumed_at = {up_since()}, seen_at = statement_timestamp()"
   )
