@@ -29,6 +29,12 @@ pub fn add_routes(edit router: http.Router<Text>) {
     group.change("DELETE /machines/:name", remove)
   })
 
+  add_key_route(edit router)
+}
+
+fn add_key_route(edit router: http.Router<Text>) {
+  claim before http.Router.adds(_, route, _) { shares.is_for_changes(route) }
+
   router.with(members.slow, group => group.write("POST /machines/:name/key", replace_key))
 }
 

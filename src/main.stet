@@ -8,7 +8,6 @@ import semaphore
 import settings
 import system
 import server/api_keys_sql
-import server/auth
 import server/config
 import server/db { Db }
 import server/http
@@ -150,9 +149,36 @@ claim before listing.Cache.keep(_, kept) inside semaphore.with_permit {
 }
 
 // ## Slots
+// Changes and renewals take the same kind of slot as polls, so each is counted (shares.stet).
 
-// A renewal takes the same kind of slot as a poll, so each one is counted. So is each change, by
-// `shares.Limited`.
+// Every route runs within a limit on slots, unless it only reads or is a renewal.
+claim before http.Arrived.run(_, _, _) inside slots.try_run, shares.run_outside_shares { true }
+
+claim before shares.run_outside_shares(arrived, _, route) inside shares.Limited.answer {
+  not route.writes or arrived.request().path == "/renew"
+}
+
+// A request's password is only checked or hashed by a route that's neither of those, and so within
+// the limit. A proof can't follow a request from `Arrived.run` to its handler. But a handler counts
+// as inside the function that adds its route, and these two claim to add only changes.
+claim before members.log_in_by_name(_, _) inside operators.add_password_routes { true }
+claim before members.new_password(_, _, _, _, _, _) inside operators.add_password_routes { true }
+claim before members.hash_password(_, _) inside operators.add_password_routes { true }
+
+claim before members.confirm_caller(_, _, _, _) inside operators.add_password_routes,
+    machines.add_key_route {
+  true
+}
+
+// A renewal is within a limit too, both as its key is looked up and as it's recorded.
+claim before api_keys_sql.by_api_key(_, _) inside slots.try_run, shares.sign_in_outside_shares {
+  true
+}
+
+claim before shares.sign_in_outside_shares(request, _, _) inside shares.sign_in {
+  request.without_body().path != "/renew"
+}
+
 claim before renewals.Heartbeats.renew(_) inside slots.try_run { true }
 
 // ## The server
@@ -175,12 +201,7 @@ fn add_routes(edit router: http.Router<Text>) {
 }
 
 // This opens the general pool, for whatever `main` hasn't given a pool of its own.
-fn serve(
-  host: Host,
-  port: net.Port,
-  http_config: http.Config,
-  find_key: fn(http.SignInRequest) -> auth.SignIn<Text>,
-) {
+fn serve(host: Host, port: net.Port, http_config: http.Config, find_key: shares.Lookup) {
   with db.Pool = db.new_pool(),
       listing.Listings = listing.Cache.new(),
       listing.BuildTurn = semaphore.Semaphore.new(1) {

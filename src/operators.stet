@@ -12,16 +12,21 @@ import ./retries
 import ./shares
 
 pub fn add_routes(edit router: http.Router<Text>) {
-  router.with(members.slow, group => {
-    group.write("POST /login", log_in)
-    group.write("POST /password", change_password)
-    group.write("POST /operators", add_operator)
-  })
-
+  add_password_routes(edit router)
   router.read("GET /operators", list_operators)
   router.with(shares.long_slot, group => {
     group.write("POST /logout", log_out)
     group.change("DELETE /operators/:id", remove_operator)
+  })
+}
+
+fn add_password_routes(edit router: http.Router<Text>) {
+  claim before http.Router.adds(_, route, _) { shares.is_for_changes(route) }
+
+  router.with(members.slow, group => {
+    group.write("POST /login", log_in)
+    group.write("POST /password", change_password)
+    group.write("POST /operators", add_operator)
   })
 }
 

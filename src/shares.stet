@@ -38,6 +38,11 @@ const for_stuck_sign_ins = slots.Limit { name: "stuck sign-ins", max_per_key: 64
 // This goes by the path, since a request signs in before it has a route.
 fn is_renewal(request: http.Request) -> Bool { request.path == "/renew" }
 
+// Says that `Limited` runs each of this route's requests as a change.
+pub spec fn is_for_changes(route: http.RoutePlan) -> Bool {
+  route.writes and not route.text.ends_with(" /renew")
+}
+
 fn as_change<R>(step: fn() -> R fails error.Error) -> R {
   slots.try_run(for_changes(), "all", step)
     else fail error.new(503, "Too many changes are waiting.", code: "busy")
@@ -51,22 +56,29 @@ pub fn as_renewal<R>(step: fn() -> R fails error.Error) -> R {
 
 // ## Signing in
 
+pub type Lookup = fn(SignInRequest) -> SignIn<Text>
+
 // Looks the caller up by their key, and then by their session. Only a machine may renew, so a
 // renewal never waits for the sessions.
-pub fn sign_in(
-  request: SignInRequest,
-  by_key: fn(SignInRequest) -> SignIn<Text>,
-  by_session: fn(SignInRequest) -> SignIn<Text>,
-) -> SignIn<Text> {
+pub fn sign_in(request: SignInRequest, by_key: Lookup, by_session: Lookup) -> SignIn<Text> {
   // A renewal only signs in from within a slot of its limit.
   claim if result is :known(_) {
     is_renewal returned false or slots.try_run<SignIn<Text>> returned some(_)
   }
 
   if is_renewal(request.without_body()) {
-    return as_renewal(() => by_key(request)) catch e { :failed(e) }
+    as_renewal(() => by_key(request)) catch e { :failed(e) }
+  } else {
+    sign_in_outside_shares(request, by_key, by_session)
   }
+}
 
+// The claims in main.stet name this, as the only way to look up a key without a slot of a share.
+fn sign_in_outside_shares(
+  request: SignInRequest,
+  by_key: Lookup,
+  by_session: Lookup,
+) -> SignIn<Text> {
   found = by_key(request)
   if found is :unknown { unless_many_are_stuck(() => by_session(request)) } else { found }
 }
@@ -105,7 +117,19 @@ pub Limited is http.Order<Text> {
 
     arrived.require_path()
     route = arrived.require_route()
-    is_change = route.writes and not is_renewal(arrived.request())
-    if is_change { as_change(() => arrived.run(steps, route)) } else { arrived.run(steps, route) }
+    if route.writes and not is_renewal(arrived.request()) {
+      as_change(() => arrived.run(steps, route))
+    } else {
+      run_outside_shares(edit arrived, steps, route)
+    }
   }
+}
+
+// The claims in main.stet name this, as the only way to run a route without a slot of a share.
+fn run_outside_shares(
+  edit arrived: http.Arrived<Text>,
+  steps: http.OrderSteps<Text>,
+  route: http.Match,
+) -> Response {
+  arrived.run(steps, route)
 }
