@@ -11,7 +11,8 @@ import threading
 import time
 from concurrent.futures import ThreadPoolExecutor
 
-from harness import every_second, run_sql, running
+from harness import every_second, running
+from zones import add_short_targets
 
 NAMES = [f"box-{n}" for n in range(500)]
 times = []
@@ -38,9 +39,7 @@ def run_machine(server, name, key, registered, quiet):
 
 
 with running() as server, ThreadPoolExecutor(len(NAMES)) as pool, contextlib.ExitStack() as ending:
-    run_sql("""
-        insert into target (service, host, port, priority, weight)
-        select 'fixed-' || n % 10, 'h' || n, 80, 0, 1 from generate_series(1, 90000) n""")
+    add_short_targets(90_000)
     admin = server.log_in()
     keys = [server.add_machine(admin, name, ["web"]) for name in NAMES]
 

@@ -5,14 +5,13 @@ This takes about two minutes, so the gate doesn't run it. Run it as fleet.py say
 """
 import contextlib
 
-from crowds import Fleet, add_machines, begin_all, registrations, status_of
-from harness import run_sql, running
+from crowds import Fleet, add_machines, begin_all, registrations
+from harness import running, status_of
+from zones import add_short_targets
 
 with running(1) as b, contextlib.ExitStack() as while_a_runs:
     a = while_a_runs.enter_context(running(0))
-    run_sql("""
-        insert into target (service, host, port, priority, weight)
-        select 'fixed-' || n % 10, 'h' || n, 80, 0, 1 from generate_series(1, 90000) n""")
+    add_short_targets(90_000)
     admin = a.log_in()
     steady = add_machines(a, admin, "steady", 50)
     unsent = registrations(add_machines(a, admin, "new", 500))

@@ -7,8 +7,8 @@ that need a password.
 import contextlib
 import time
 
-from crowds import Request, add_machines, begin, begin_all, status_of
-from harness import left_open, run_alone, run_sql, running
+from crowds import Request, add_machines, begin_all
+from harness import left_open, run_alone, run_sql, running, status_of
 
 MEMORY = "256M"  # This allows 512 short requests at once, and 768 long ones.
 CROWD = 1200
@@ -27,12 +27,12 @@ def crowd_of(change):
         "remove": ("DELETE", "/machines/gone-{}", [admin], None, 404),
         "dismiss": ("DELETE", "/operators/gone-{}", [admin], None, 404),
     }[change]
-    return [Request(method, path.format(n + 1), tokens[n % len(tokens)], body) for n in range(CROWD)], status
+    return [Request(method, path.format(n + 1), body, tokens[n % len(tokens)]) for n in range(CROWD)], status
 
 
-def is_prompt(server, request):
+def is_prompt(server, method, path, token):
     with contextlib.suppress(TimeoutError):
-        return status_of(begin(server, request, timeout=1)) == 200
+        return server.status(method, path, token=token, timeout=1) == 200
 
 
 def jam(change, unfinished):
@@ -44,8 +44,8 @@ def jam(change, unfinished):
             crowd = begin_all(server, requests, seconds=1)
             time.sleep(0.5)
             for key in newcomers:
-                assert is_prompt(server, Request("POST", "/renew", key)), (change, unfinished)
-            assert is_prompt(server, Request("GET", "/zone", admin)), (change, unfinished)
+                assert is_prompt(server, "POST", "/renew", key), (change, unfinished)
+            assert is_prompt(server, "GET", "/zone", admin), (change, unfinished)
         statuses = list(map(status_of, crowd))
     assert set(statuses) <= {status, 503}, (change, unfinished, set(statuses))
     return statuses.count(status)
@@ -61,7 +61,7 @@ with running(0) as other:
 
 for change, unfinished in [
     ("register", TARGETS),
-    ("register", f"{TARGETS}; do $$ begin perform from st_key for update; end $$"),
+    ("register", f"{TARGETS}; select from st_key for update"),
     ("deregister", "lock table zone, target, lease, machine, st_key in exclusive mode"),
     ("override", TARGETS),
     ("enroll", TARGETS),

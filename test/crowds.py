@@ -1,7 +1,4 @@
 """Many machines at once, for the scripts beside this file."""
-import contextlib
-import http.client
-import json
 import resource
 import threading
 import time
@@ -13,7 +10,8 @@ from harness import sleep_until
 _, MAX_FILES = resource.getrlimit(resource.RLIMIT_NOFILE)
 resource.setrlimit(resource.RLIMIT_NOFILE, (MAX_FILES, MAX_FILES))
 
-Request = namedtuple("Request", "method path token body", defaults=[None])
+# These are the first arguments of `Server.begin`.
+Request = namedtuple("Request", "method path body token")
 
 # `status` is None if there was no reply in time.
 Renewal = namedtuple("Renewal", "server took status")
@@ -30,24 +28,10 @@ def registrations(keys):
     """Returns what these machines send as they start, which is 10 registrations each."""
     ranking = {"priority": 0, "weight": 1}
     return [
-        Request("PUT", f"/services/web/targets/{name}/{port}", key, ranking)
+        Request("PUT", f"/services/web/targets/{name}/{port}", ranking, key)
         for name, key in keys.items()
         for port in range(1, 11)
     ]
-
-
-def begin(server, request, timeout=90):
-    """Sends a request, and returns the connection that its reply will come on."""
-    connection = http.client.HTTPConnection("127.0.0.1", server.port, timeout=timeout)
-    headers = {"content-type": "application/json", "authorization": f"Bearer {request.token}"}
-    body = request.body and json.dumps(request.body).encode()
-    connection.request(request.method, request.path, body, headers)
-    return connection
-
-
-def status_of(connection):
-    with contextlib.closing(connection):
-        return connection.getresponse().status
 
 
 def begin_all(server, requests, seconds):
@@ -56,7 +40,7 @@ def begin_all(server, requests, seconds):
     for n, request in enumerate(requests):
         if n % 10 == 0:
             sleep_until(began + seconds * n / len(requests))
-        connections.append(begin(server, request))
+        connections.append(server.begin(*request, timeout=90))
     return connections
 
 
@@ -91,7 +75,7 @@ class Fleet:
         while not self.crashes[name].wait(pause):
             server, began = self.server, time.monotonic()
             try:
-                status = status_of(begin(server, Request("POST", "/renew", self.keys[name]), timeout=5))
+                status = server.status("POST", "/renew", token=self.keys[name], timeout=5)
             except OSError:
                 status = None
             self.renewals.append(Renewal(server, time.monotonic() - began, status))

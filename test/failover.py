@@ -7,8 +7,8 @@ import contextlib
 import sys
 import time
 
-from crowds import Fleet, Request, add_machines, begin_all, status_of
-from harness import run_sql, running, sleep_until
+from crowds import Fleet, Request, add_machines, begin_all
+from harness import run_sql, running, sleep_until, status_of
 from relay import Relay
 
 MACHINES, IDLE_COPIES, RUNS = map(int, sys.argv[1:] or [50, 1, 1])
@@ -23,7 +23,7 @@ with running(DATABASE_URL=relay.url) as server, contextlib.ExitStack() as others
     for _ in range(RUNS):
         with Fleet(server, keys, lease=8) as fleet:
             # This has the copy open all of its connections, as a busy moment does.
-            burst = begin_all(server, [Request("POST", "/renew", keys["box-0"])] * 200, seconds=0)
+            burst = begin_all(server, [Request("POST", "/renew", None, keys["box-0"])] * 200, seconds=0)
             assert set(map(status_of, burst)) == {200}
             time.sleep(3)
 

@@ -31,7 +31,7 @@ def left_open(change):
     """Keeps a transaction with `change` in it open in psql, and then rolls it back."""
     with subprocess.Popen(PSQL, stdin=subprocess.PIPE, stdout=subprocess.PIPE, text=True) as psql:
         print(f"begin; {change}; select 'open';", file=psql.stdin, flush=True)
-        assert psql.stdout.readline() == "open\n"
+        assert "open\n" in psql.stdout, change  # This skips any rows that `change` prints.
         yield
 
 
@@ -42,34 +42,51 @@ def wait_until(is_done, what):
         time.sleep(0.05)
 
 
+def reply_to(connection):
+    with contextlib.closing(connection):
+        response = connection.getresponse()
+        return response, response.read()
+
+
+def status_of(connection):
+    return reply_to(connection)[0].status
+
+
 class Server:
     def __init__(self, port):
         self.port = port
         self.log_path = f"server-{port}.log"
         self.pid = None
 
-    def connect(self):
-        return contextlib.closing(http.client.HTTPConnection("127.0.0.1", self.port, timeout=60))
+    def begin(self, method, path, body=None, token=None, headers=(), timeout=60):
+        """Sends a request with `body` as JSON, and returns the connection that its reply will come on."""
+        headers = dict(headers)
+        if token:
+            headers["authorization"] = f"Bearer {token}"
+        if body is not None:
+            headers["content-type"] = "application/json"
+            body = json.dumps(body).encode()
+        connection = http.client.HTTPConnection("127.0.0.1", self.port, timeout=timeout)
+        connection.request(method, path, body, headers)
+        return connection
 
-    def send(self, method, path, body=None, headers=None):
-        """Returns the response and its bytes."""
-        with self.connect() as connection:
-            connection.request(method, path, body, headers or {})
-            response = connection.getresponse()
-            return response, response.read()
+    def send(self, *request, **options):
+        """Takes what `begin` does, and returns the response and its bytes."""
+        return reply_to(self.begin(*request, **options))
+
+    def status(self, *request, **options):
+        """Takes what `begin` does, and returns the reply's status."""
+        return status_of(self.begin(*request, **options))
 
     def call(self, method, path, body=None, token=None, status=200):
         """Sends and returns JSON, and checks the status."""
-        headers = {"content-type": "application/json"}
-        if token:
-            headers["authorization"] = f"Bearer {token}"
-        response, data = self.send(method, path, body and json.dumps(body), headers)
+        response, data = self.send(method, path, body, token)
         assert response.status == status, (method, path, response.status, data)
         return json.loads(data) if data else None
 
     def is_up(self):
         try:
-            return self.send("GET", "/healthz")[0].status == 200
+            return self.status("GET", "/healthz") == 200
         except ConnectionError:
             return False
 

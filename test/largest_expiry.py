@@ -3,22 +3,19 @@
 import time
 
 from harness import run_sql, running, wait_until
+from zones import add_longest_targets, long_name, long_name_in_sql
 
-PADDING = ".".join(["x" * 63] * 3)
 MEMORY = "512M"  # This is too little to delete them all at once.
 
 with running(STET_MEMORY=MEMORY) as server:
     admin = server.log_in()
-    name = f"{PADDING}.n{0:060}"
+    name = long_name(0)
     key = server.add_machine(admin, name, [])
     run_sql(f"""
         insert into machine (name, services)
-        select '{PADDING}.n' || lpad(n::text, 60, '0'), '{{}}' from generate_series(1, 99) n;
-        insert into target
-        select '{PADDING}.n' || lpad((n % 10)::text, 60, '0'),
-            '{PADDING}.n' || md5(n::text) || left(md5((-n)::text), 28), 65535, 65535, 65535, id
-        from generate_series(1, 1000) as n1, machine, lateral (select id * 1000 + n1 as n) numbered;
-        insert into lease select service, host, port, machine_id, 86400, now() from target""")
+        select {long_name_in_sql("n")}, '{{}}' from generate_series(1, 99) n""")
+    add_longest_targets(100_000, machine_id="(n + 999) / 1000")  # Their ids are 1 to 100.
+    run_sql("insert into lease select service, host, port, machine_id, 86400, now() from target")
 
     renewed = server.call("POST", "/renew", token=key)["targets"]
     assert len(renewed) == 1000 and all(target["lease"] == 86400 for target in renewed)

@@ -5,26 +5,12 @@ import json
 from concurrent.futures import ThreadPoolExecutor
 
 from harness import run_sql, running
+from zones import add_longest_targets, long_name
 
-PADDING = ".".join(["x" * 63] * 3)
 GZIP = {"accept-encoding": "gzip"}
 
-
-def long_name(n):
-    return f"{PADDING}.n{n:060}"
-
-
-def fill():
-    """Adds all but one of the targets of ten full services."""
-    run_sql(f"""
-        insert into target (service, host, port, priority, weight)
-        select '{PADDING}.n' || lpad((n % 10)::text, 60, '0'),
-            '{PADDING}.n' || md5(n::text) || left(md5((-n)::text), 28), 65535, 65535, 65535
-        from generate_series(1, 99999) n""")
-
-
 with running() as server, ThreadPoolExecutor(100) as pool:
-    fill()
+    add_longest_targets(99_999)
     service = f"/services/{long_name(0)}"
     last = f"{service}/targets/{long_name(0)}/65535"
     admin = server.log_in()

@@ -16,7 +16,7 @@ LEASE = int(sys.argv[1]) if sys.argv[1:] else 8
 
 @contextlib.contextmanager
 def reindex_waiting():
-    with left_open("do $$ begin perform count(*) from st_key; end $$"):
+    with left_open("select count(*) from st_key"):
         reindex = subprocess.Popen(PSQL + ["-c", "reindex table st_key"])
         yield
     assert reindex.wait() == 0

@@ -7,8 +7,8 @@ import contextlib
 import sys
 import time
 
-from crowds import Fleet, add_machines, begin_all, registrations, status_of
-from harness import every_second, left_open, run_alone, running, sleep_until, within_a_second
+from crowds import Fleet, add_machines, begin_all, registrations
+from harness import every_second, left_open, run_alone, running, sleep_until, status_of, within_a_second
 
 STARTING = int(sys.argv[1]) if sys.argv[1:] else 100
 

@@ -1,6 +1,5 @@
 #!/usr/bin/env python3
 """Polls are answered when more logins are waiting to be saved than the server has slots for."""
-import json
 import time
 from concurrent.futures import ThreadPoolExecutor
 
@@ -12,9 +11,7 @@ WRITERS = 20
 
 
 def log_in(server):
-    body = json.dumps({"name": "admin", "password": PASSWORD})
-    response, _ = server.send("POST", "/login", body, {"content-type": "application/json"})
-    return response.status
+    return server.status("POST", "/login", {"name": "admin", "password": PASSWORD})
 
 
 # The library refuses logins that it has no time to hash, so this can't share the processors.

@@ -3,7 +3,6 @@
 import time
 from concurrent.futures import ThreadPoolExecutor
 
-from crowds import Request, begin, status_of
 from harness import left_open, running
 
 MEMORY = "256M"  # This allows 768 polls, renewals and changes at once, and 512 other requests.
@@ -11,12 +10,12 @@ CROWD = 900
 
 
 def try_to_renew(server, key):
-    return server.send("POST", "/renew", headers={"authorization": f"Bearer {key}"})[0].status
+    return server.status("POST", "/renew", token=key)
 
 
 def try_to_register(server, key):
     body = {"priority": 0, "weight": 1, "lease": 600}
-    return status_of(begin(server, Request("PUT", "/services/web/targets/a/1", key, body)))
+    return server.status("PUT", "/services/web/targets/a/1", body, key)
 
 
 def gather(pool, send):
