@@ -30,8 +30,8 @@
 - A name's case and its final dot make no difference, and nor does the way an IP address is written.
   Replies have the lower-case or shortest form. A name that ends in a number, such as `10.1`, isn't a
   host.
-- The version starts at 0. A registration that changes nothing makes no new version, and any write to the
-  `target` table by hand makes one.
+- The version starts at 0, and goes up by one for each change to the targets, even one that's made by hand.
+  A registration that changes nothing makes no new version.
 - If the database can't be reached, resolutions and the listing get 503, and never an old answer.
 - A target belongs to whoever first registered it, even after an operator changes it.
 - A machine's key outlasts any operator who issued it.

@@ -1,46 +1,92 @@
 # Weighted Service Target Registry
 
-An HTTP service on Postgres. Operators and machines register targets for a service. A client asks
-which to use, and gets a weighted random choice from the lowest-numbered priority tier. Resolvers poll
-the listing of the whole zone, which is compressed once for each change. A machine can give its targets a
-lease, so that they expire if it crashes.
+This is an HTTP service that tells a client which server to use for one of your internal services. It
+keeps its data in Postgres, and any number of running *copies* of it can share one database.
+
+A *target* is a host and a port that offer a service, with a priority and a weight. The targets of a service
+that have the same priority form a *tier*. When a client *resolves* the service, it's given one target from
+the lowest-numbered tier, chosen at random in proportion to the weights. A weight of 0 counts as 1, so that
+such a target still gets a trickle of traffic.
+
+People who log in with a password are *operators*, and an *admin* is an operator who can add others.
+An operator enrolls a *machine* and issues it a key, with which it registers and deregisters its own targets.
+It can give them a *lease*, so that they expire if it crashes.
+
+All of the targets together are the *zone*. Programs that want all of it, called *resolvers*, poll its
+*listing*, which has a version number and is compressed only once for each change.
 
 ## Run it
+Build the server, and start it with a development database and a first admin:
+
     stet build
     export ADMIN_NAME=admin ADMIN_PASSWORD='a long password of your own'
     kit/bin/with-database tmp/main
 
-That starts a development database too. For a real one, set `DATABASE_URL` and run `tmp/main`. Any
-number of copies can share it. It listens on `HOST` and `PORT` (127.0.0.1 and 8080), and `HOSTS` lists
-the names that it answers to. In another shell:
+Once it prints `ready 8080`, run this in another bash shell. It needs curl and jq. Each line that begins
+with `#>` shows a reply.
 
-    api() { curl -s "localhost:8080$1" -H 'content-type: application/json' "${@:2}"; }
+    api() { curl -s -w '\n' "localhost:8080$1" -H 'content-type: application/json' "${@:2}"; }
     password='a long password of your own'
 
-    # An operator enrolls a machine, and gets its key.
+    # The admin logs in, enrolls a machine for the service "web", and issues its key.
     token=$(api /login -d "{\"name\":\"admin\",\"password\":\"$password\"}" | jq -r .token)
     api /machines/box-1 -X PUT --oauth2-bearer $token -d '{"services":["web"]}'
     key=$(api /machines/box-1/key --oauth2-bearer $token -d "{\"password\":\"$password\"}" | jq -r .key)
+    api /machines --oauth2-bearer $token
+    #> {"items":[{"name":"box-1","services":["web"]}]}
 
-    # The machine starts, is found, and stops.
+    # The machine starts, and registers its target.
     api /services/web/targets/10.0.0.5/443 -X PUT --oauth2-bearer $key -d '{"priority":10,"weight":5}'
+    #> {"version":1}
+
+    # A client asks which target to use, and a resolver fetches the listing.
     api /services/web/resolve
+    #> {"service":"web","host":"10.0.0.5","port":443,"priority":10,"weight":5}
     api /zone --compressed
+    #> {"version":1,"targets":[{"service":"web","host":"10.0.0.5","port":443,"priority":10,"weight":5}]}
+
+    # The machine deregisters as it stops, and clients are no longer sent to it.
     api /services/web/targets/10.0.0.5/443 -X DELETE --oauth2-bearer $key
+    #> {"version":2}
+    api /services/web/resolve
+    #> {"error":"That service has no live target.","code":"no_target"}
 
-Each copy opens up to `SQL_POOL` connections to Postgres (16 unless you set it), 4 more that are kept
-for polls of the listing, and 9 for leases and keys. Postgres's `max_connections` has to allow for them all. A
-poll is answered from what's committed, however many changes are unfinished or waiting. Only a lock that
-shuts out all readers, as a `truncate` does, can delay it.
+To use a real database, set `DATABASE_URL` and run `tmp/main`. It listens on `HOST` and `PORT`, which are
+127.0.0.1 and 8080 unless you set them, and `HOSTS` lists the names that it answers to.
+[Sizing a server](#sizing-a-server) says how many connections and how much memory it needs.
 
-A change gets 503 if it waits for more than 30 seconds (60 with a password), or if too many are waiting.
-Each copy has room for 2.25 for each MiB of the memory limit, or for 21% of `ulimit -Hn` if that's less.
-Logins count as changes. While a lock shuts out readers of the sessions or the accounts, 64 of operators'
-requests wait, and the rest get 503.
+## Routes
+| Who | Route | What it does |
+|---|---|---|
+| anyone | `GET /services/:service/resolve?avoid=` | Returns one target, or 404 if the service has none or its lowest tier is all avoided. `avoid` is optional |
+| anyone | `GET /services/:service/targets` | Lists all of the service's targets |
+| anyone | `GET /zone` | Returns the listing, as `{version, targets}`. Send its `ETag` as `If-None-Match` to get 304 until it changes |
+| machine, operator | `PUT /services/:service/targets/:host/:port` `{priority, weight, lease}` | Registers or changes a target, and returns the zone's `version`. Only a machine may send a `lease`, and leaving it out removes one |
+| machine, operator | `DELETE /services/:service/targets/:host/:port` | Deregisters it, and returns the `version` |
+| machine | `POST /renew` | Starts all of its leases afresh, and returns its `targets`, each with its `lease` or `null` |
+| operator | `GET /machines/:name/targets` | Returns the same reply, with each target's `seconds_left`. It renews nothing |
+| operator | `PUT /machines/:name` `{services}` | Enrolls a machine. Its targets in any other service are deregistered |
+| operator | `POST /machines/:name/key` `{password}` | Issues its `key`, and ends the last one |
+| operator | `GET /machines?after=` | Lists a page of machines, as `items` |
+| operator | `DELETE /machines/:name` | Removes a machine, with its key and targets |
+| anyone | `POST /login` `{name, password}` | Returns an operator's `token` |
+| operator | `POST /logout`, `POST /password` `{password, new_password}` | Ends the session, or changes the password |
+| admin | `POST /operators` `{name, password, admin_password}` | Adds an operator. `admin_password` is the caller's own, and a wrong one gets 403 `bad_password` |
+| admin | `GET /operators`, `DELETE /operators/:id` | Lists and removes operators, including earlier admins |
+| anyone | `GET /healthz` | Returns 200 while the server is up |
 
-Downloads of the listing may add up to a quarter of the memory limit, and more than that get 503. So
-allow four times its size for each resolver that downloads it at once. At 100,000 targets it's 2 to 4 MB
-in gzip.
+An operator sends their token, and a machine its key, as `Authorization: Bearer …`. A request that writes
+anything is called a *change*, even if it's a login, unless it's a *renewal*, which is `POST /renew`.
+
+`GET /machines` comes in pages of 1,000. Send a page's `next` as `after` to get the one that follows. The last
+page has no `next`.
+
+A service is a DNS name, and a host is a DNS name or an IP address. Priorities and weights are 0 to
+65,535, and a lease is 2 to 86,400 seconds.
+
+Send an `Idempotency-Key` with a `PUT` or a `DELETE`, so that a late retry of it can't undo a newer one.
+For a day, a retry gets the first answer. That includes a 403, a 404 or a 409, so use a new key to try
+again after one of those.
 
 ## Try again
 A client that can't connect asks again, and names what it has tried, as in `?avoid=a:1,[2001:db8::1]:443`.
@@ -88,6 +134,9 @@ registers, renews, and registers again whatever it has lost:
 It registers in the background, since a registration may wait behind other changes, and renewals have to
 go on meanwhile. If you send an `Idempotency-Key`, use a new one to register again, or that's only a retry.
 
+**A machine that restarts at a new address has to deregister its old one,** since its renewals keep that
+alive too.
+
 **To choose a length,** decide how long clients may be sent to a crashed machine. That's its lease, plus 2
 seconds, plus the time between a resolver's polls. Renew every third of the lease, so that one lost
 renewal costs nothing. Make the other two thirds longer than any pause or network fault that a healthy
@@ -105,12 +154,12 @@ database role that deletes or moves targets by hand needs `select` and `delete` 
 An outage is any time in which no copy can take renewals, whether the copies are stopped, the database is
 away, or a lock or a `reindex` is in the way. After 5 seconds of one, every lease starts afresh from when
 renewals are taken again. A backlog of changes is no outage, and nor is an open transaction that lets
-renewals through.
+renewals through, apart from the exceptions below.
 
-Twice a second, each copy rehearses a renewal, over the connections that real ones use. It reads the keys,
-writes the row of `heartbeat` whose `machine_id` is 0, and reads the targets. If it can't, it logs `can't
-take renewals`. An outage is a gap of over 2 seconds in which no copy got through that. So these are the
-rule's limits:
+Twice a second, each copy *rehearses* a renewal for a machine that doesn't exist, over the connections that
+real ones use. It reads the keys, writes the row of the table `heartbeat` whose `machine_id` is 0, and reads
+the targets. If it can't, it logs `can't take renewals`. An outage is a gap of over 2 seconds in which no copy
+got through that and recorded it in the table `uptime`. So the rule has these exceptions:
 - **A fault of under 2 seconds isn't made up for,** even if it keeps coming back.
 - **Nor is one that a rehearsal doesn't meet.** That's anything on the way to a copy, such as a network
   fault, a load balancer or a flood of connections, and a fault in just some machines' rows. A renewal waits
@@ -135,35 +184,10 @@ out one who has left, or whose password is known:
 3. Send `DELETE /operators/:id`. After its 204, their sessions have ended and they can't log in.
 4. The operators whom they added, the keys that they issued and all targets stay. If you don't trust
    those, remove the operators, give the machines new keys, and check `GET /machines` and `GET /zone`.
+   Read every page of the machines, or you may miss one that they enrolled.
 
 Admins who were added before they could be removed count as equally old. None of them may remove
 another, and any admin who's added now may remove them all.
-
-## Routes
-| Who | Route | What it does |
-|---|---|---|
-| anyone | `GET /services/:service/resolve?avoid=` | One target, or 404 if the service has none or its lowest tier is all avoided. `avoid` is optional |
-| anyone | `GET /services/:service/targets` | All of the service's targets |
-| anyone | `GET /zone` | `{version, targets}`. Send its `ETag` as `If-None-Match` to get 304 until it changes |
-| machine, operator | `PUT /services/:service/targets/:host/:port` `{priority, weight, lease}` | Registers or changes a target, and returns the zone's `version`. Only a machine may send a `lease`, and leaving it out removes one |
-| machine, operator | `DELETE /services/:service/targets/:host/:port` | Deregisters it, and returns the `version` |
-| machine | `POST /renew` | Starts all of its leases afresh, and returns its `targets`, each with its `lease` or `null` |
-| operator | `GET /machines/:name/targets` | The same reply, with each target's `seconds_left`. It renews nothing |
-| operator | `PUT /machines/:name` `{services}` | Enrolls a machine. Its targets in any other service are deregistered |
-| operator | `POST /machines/:name/key` `{password}` | Issues its `key`, and ends the last one |
-| operator | `GET /machines`, `DELETE /machines/:name` | Lists machines, or removes one with its key and targets |
-| anyone | `POST /login` `{name, password}` | An operator's `token` |
-| operator | `POST /logout`, `POST /password` `{password, new_password}` | Ends the session, or changes the password |
-| admin | `POST /operators` `{name, password, admin_password}` | Adds an operator. `admin_password` is the caller's own, and a wrong one gets 403 `bad_password` |
-| admin | `GET /operators`, `DELETE /operators/:id` | Lists and removes operators, including earlier admins |
-| anyone | `GET /healthz` | 200 while the server is up |
-
-A service is a DNS name, and a host is a DNS name or an IP address. Priorities and weights are 0 to
-65,535, and a lease is 2 to 86,400 seconds.
-
-Send an `Idempotency-Key` with a `PUT` or a `DELETE`, so that a late retry of it can't undo a newer one.
-For a day, a retry gets the first answer. That includes a 403, a 404 or a 409, so use a new key to try
-again after one of those.
 
 ## Limits
 - **Reads are public.** Anyone who can reach the server can see every host and port.
@@ -177,8 +201,10 @@ again after one of those.
   under 2 seconds. If all have the longest names, it takes 5 to 10.
 - **A renewal can wait for the commit of its own machine's expiry,** to learn what it has lost. That's
   milliseconds, or about a second in the largest expiries, and a few such renewals at once delay the rest.
-  So does a lock that's taken by hand on the table `heartbeat`. Once waiting renewals fill their share of
-  the slots, more get 503.
+  So does a lock that's taken by hand on the table `heartbeat`. Once too many renewals are
+  waiting, more get 503.
+- **A lock that shuts out readers of the sessions reaches further than operators.** While it lasts,
+  operators' waiting requests can also delay resolutions and other changes.
 - **An expiry isn't logged** if its copy crashes or loses the database just as it commits.
 - **A machine is trusted within its services.** It can take all of their traffic by registering any host
   at priority 0, and its next registration undoes a weight that an operator gave its target.
@@ -191,9 +217,33 @@ again after one of those.
 - **There's no rate limit.** With 90,000 targets on four cores, about 100 new ones are registered a
   second. A service of 10,000 resolves about 200 times a second, and a flood of those delays the others.
 
+## Sizing a server
+**Connections.** Each copy has four pools of connections to Postgres, so that waiting changes can't use them
+all up. It keeps 4 for polls of the listing, 5 for leases and 4 for looking up keys. Everything else shares a
+general pool of `SQL_POOL` connections, which is 16 unless you set it. Postgres's `max_connections` has to
+allow for them all.
+
+**Memory.** `STET_MEMORY` sets a copy's memory limit, as in `STET_MEMORY=512M`. With 100,000 targets of the
+longest names, the listing gets 507 at a limit of 256 MB, and is served at 512.
+
+Downloads of the listing may add up to a quarter of the limit, and more than that get 503. So allow four times
+its size for each resolver that downloads it at once. At 100,000 targets it's 2 to 4 MB in gzip.
+
+**Waiting requests.** A *slot* is room for one request to run or wait. Changes, renewals and polls share 3 slots
+for each MiB of the memory limit. Changes may take three quarters of them, which is 2.25 for each MiB, or 21% of
+`ulimit -Hn` if that's less. Renewals have an eighth to themselves and may borrow from the changes, which leaves
+an eighth for polls.
+
+A change gets 503 if there's no slot for it, or if it waits for more than 30 seconds (60 with a password). While
+a lock shuts out readers of the sessions or the accounts, 64 of operators' requests wait, and the rest get 503.
+A poll is answered from what's committed, however many changes are unfinished or waiting. Only a lock that shuts
+out all readers, as a `truncate` does, can delay it.
+
 ## What's proved, and what's only tested
-The numbers are those of the rules in NOTES.md. A proof sees which statements are sent to Postgres,
-but not what they do, so each one stops at the SQL. They also trust Stet's server library.
+What's proved holds for every input, and `stet prove` checks it. What's only tested holds for the cases that
+`stet test --scripts` tries. A proof sees which statements are sent to Postgres, but not what they do, so each
+one stops at the SQL. Proofs also trust Stet's server library. The numbers in the headings are those of the
+rules in NOTES.md.
 
 ### Resolutions (1, 2, 3 and 13)
 **Proved**
@@ -207,34 +257,45 @@ but not what they do, so each one stops at the SQL. They also trust Stet's serve
   lowest tier is avoided.
 
 **Only tested**
-- That the query returns all of that service's targets and no others, and so none that has been
+- The query returns all of that service's targets and no others, and so none that has been
   deregistered. That's compared with a plain list, and tried on the largest service and on names that are
   nearly alike.
-- How an entry's host and port are read, that every spelling of a host matches, and which refusal is sent.
+- An entry's host and port are read correctly, every spelling of a host matches, and the right refusal is sent.
   After each generated change, a client tries again until it's refused, and is compared with the plain list.
-- That one request's `avoid` affects neither the listing nor other requests, even those sent at the same time.
+- One request's `avoid` affects neither the listing nor other requests, even those sent at the same time.
 
 ### The listing (3, 4, 5 and 8)
 **Proved**
 - A listing's version and targets come from one snapshot, and its body is their JSON.
 - A poll is sent a kept listing only if the database named its edition during that poll, or if its
-  build began after the poll arrived. Otherwise the poll builds one.
+  build began after the poll arrived. Otherwise the poll builds one. An *edition* is a version with a random
+  stamp, which tells two of the same number apart after the database is restored from a backup.
 - Nothing but a build uses gzip, and a build compresses at most once. A poll builds at most once, while
   it holds a permit, and only if the cache had nothing for the edition that it last read. It then gives
   the cache what it built.
 - A poll only reaches the database through the reader that's kept for polls.
-- A renewal only succeeds under a limit on how many may run at once. So does any other request that writes
-  and goes through `shares.Limited`. That they all do, and that the limits leave room for polls, is only tested.
 
 **Only tested**
-- That a snapshot's targets are those of its version, and that each write makes a new version. Tests
+- A snapshot's targets are those of its version, and each write makes a new version. Tests
   force a change to commit between the reads, even a `truncate` or a rewrite of the table. Others race
   changes, also across two copies of the server, and inject crashes and lost connections.
-- That there's one permit and one cache, and so that each copy of the server builds at most once for a
+- There's one permit and one cache, so each copy of the server builds at most once for a
   change. A script also measures that polls use too little CPU to be compressing.
-- That polls are given that reader and connections of its own, and so don't wait for changes. Generated
+- Polls are given that reader and connections of its own, and so don't wait for changes. Generated
   runs poll while every kind of change waits behind an open transaction, and a script has 200 wait.
-  Another checks that the limit on changes leaves polls room when hundreds of logins wait.
+
+### Slots (8 and 12)
+**Proved,** of the server that `main` runs
+- Once its caller has been looked up, every change runs within a limit on slots.
+- Logging in, and confirming, changing or hashing a password, are only done by routes for changes, and so within
+  that limit. That trusts the library to run the handler of the route that it matched. `ADMIN_PASSWORD` is
+  hashed at startup, before there are any slots.
+- A renewal's key is only looked up within a limit on slots, and the renewal is only recorded within one.
+
+**Only tested**
+- The limits are of the right sizes to leave room for polls and renewals. Scripts have hundreds of logins,
+  other changes or renewals wait at once.
+- Only a few operators' requests wait behind a lock on the sessions or the accounts, so renewals still get in.
 
 ### Rights (6 and 14)
 **Proved,** for every route, including any that's added later
@@ -250,11 +311,11 @@ but not what they do, so each one stops at the SQL. They also trust Stet's serve
 The checks of rights are also proved to refuse nothing else, apart from an operator who asks for a lease.
 
 **Only tested**
-- That each statement reads or writes just the rows that it should, and that a valid request is
+- Each statement reads or writes just the rows that it should, and a valid request is
   accepted. Generated requests from every kind of caller are compared with a plain list.
-- That a wrong password is refused, and that guesses are slowed.
-- Signing in, finding a machine's services, and that a machine's key works on no other route.
-- That passwords, tokens and keys reach neither the log nor the database, and that a stranger or a
+- A wrong password is refused, and guesses are slowed.
+- Signing in finds the right caller and a machine's services, and a machine's key works on no operator's route.
+- Passwords, tokens and keys reach neither the log nor the database, and a stranger or a
   machine can't tell how other machines are enrolled.
 
 ### Changes and retries (3 and 7)
@@ -264,15 +325,15 @@ The checks of rights are also proved to refuse nothing else, apart from an opera
   names, or were found there already.
 
 **Only tested**
-- That those two numbers are copied correctly from the request.
-- That a retry gets the first answer and changes nothing, even if that was a refusal or the machine has a
+- Those two numbers are copied correctly from the request.
+- A retry gets the first answer and changes nothing, even if that was a refusal or the machine has a
   new key. Each generated run ends by retrying its requests.
 
 ### Admins (9)
-**Proved:** an operator is only removed with the permission of the admin who asks, which the library
+**Proved:** An operator is only removed with the permission of the admin who asks, which the library
 limits to lower roles.
 
-**Only tested:** that a later admin's role is higher, and that a removed one stays out. Generated starts
+**Only tested:** A later admin's role is higher, and a removed one stays out. Generated starts
 and removals are compared with a plain list. Other tests have admins remove each other at once, and
 start several copies of the server with new admins at once.
 
@@ -290,19 +351,19 @@ start several copies of the server with new admins at once.
 - The function that works out `seconds_left` rounds up, and never goes below 0.
 
 **Only tested**
-- That every accepted renewal records a heartbeat, and that its reply lists the targets that were read. That
-  a rehearsal's is no machine's.
-- That the search finds just the leases that have run out, and so that nothing expires early or late, and
-  that a heartbeat makes no version. Generated registrations, renewals, waits and outages are compared
+- Every accepted renewal records a heartbeat, and its reply lists the targets that were read. A
+  rehearsal's heartbeat is no machine's.
+- The search finds just the leases that have run out, so nothing expires early or late, and
+  a heartbeat makes no version. Generated registrations, renewals, waits and outages are compared
   with a plain list. A script has machines renew just as two copies expire their targets.
-- That a rehearsal fails when a renewal would, and so that leases start afresh after an outage, within the
-  limits in Outages. Tests try a crash, a shutdown and a lost or silent database. Another locks, reindexes or
-  breaks six tables in eight ways, and goes by whether real renewals were taken. Scripts check that restarting
+- A rehearsal fails when a renewal would, so leases start afresh after an outage, with the
+  exceptions in Outages. Tests try a crash, a shutdown and a lost or silent database. Another locks, reindexes or
+  breaks six tables in eleven ways, and goes by whether real renewals were taken. Scripts check that restarting
   one of two copies is no outage, and that an idle second copy doesn't hide one.
-- That a copy soon takes renewals after a failover, with fleets and failovers of several sizes.
-- That renewals don't wait behind any kind of change, and hold up neither polls nor resolutions. Scripts
+- A copy soon takes renewals after a failover. That's tried with fleets and failovers of several sizes.
+- Renewals don't wait behind any kind of change, and hold up neither polls nor resolutions. Scripts
   have machines renew at a copy that has never seen them, where thousands of changes have been sent.
-- That each expiry is logged once, and that a target which is written by hand has no lease.
+- Each expiry is logged once, and a target which is written by hand has no lease.
 
 No test gives copies different clocks. The statements take every time from the database.
 
